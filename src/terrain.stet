@@ -39,6 +39,8 @@ pub fn Land.has_cave(self, place: Place) -> Bool { @caves.has(place) }
 pub fn Land.has_path(self, a: Place, b: Place) -> Bool { @paths.has(path_between(a, b)) }
 
 pub fn Land.neighbors(self, place: Place) -> List<Place> {
+  claim every other: Place { result.has(other) == @has_path(place, other) }
+
   @paths
     .filter(path => path.low == place or path.high == place)
     .map(path => if path.low == place { path.high } else { path.low })

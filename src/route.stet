@@ -1,0 +1,126 @@
+// How the herd may move. Hermes's true trail and each route that Apollo imagines obey these rules.
+import ./terrain { Footpath, Land, Place, meadow, path_between }
+
+// The hours of the night are 1 to 10, and dawn comes when the last one ends. 0 is dusk.
+pub const last_hour = 10
+pub type Hour = Int where 0 <= it <= last_hour
+
+pub table Gait | hours: Int {
+  forward      | 1
+  backward     | 2
+}
+
+// One stretch of a route. Its hour is the one in which it began.
+pub data Move { from: Place, to: Place, gait: Gait, hour: Hour }
+
+pub fn Move.path(self) -> Footpath { path_between(@from, @to) }
+
+pub fn Move.arrival_hour(self) -> Int { @hour + @gait.hours - 1 }
+
+// What Hermes does with an hour. To wait is to finish a backward stretch, or to hide in a cave.
+pub type Order = drive(to: Place, gait: Gait) | wait
+
+// A herd that has stood still for an hour is hidden for the rest of the night.
+pub type Stage = under_way | ready | hidden
+
+pub type Refusal = night_is_over | not_ready | no_path | trodden | no_cave_here | no_cave_by_dawn
+
+// All that the herd has done up to the end of `hour`.
+pub type Route { pub readonly hour: Hour, pub readonly moves: List<Move> }
+  // The herd leaves the meadow in the first hour.
+  claim if @moves.first() is some(first) { first.from == meadow and first.hour == 1 }
+
+  // Each move starts where the last one ended: an hour later, or two if that one was backward.
+  claim every i in 1..@moves.size {
+    @moves[i].from == @moves[i - 1].to
+      and @moves[i].hour == @moves[i - 1].hour + if @moves[i - 1].gait == :backward { 2 } else { 1 }
+  }
+
+  claim every move in @moves { 1 <= move.hour <= @hour }
+
+pub fn Route.at_dusk() -> Route { Route { hour: 0, moves: [] } }
+
+// Where the herd is, or where it's heading while it's under way.
+pub fn Route.place(self) -> Place { @moves.last()?.to else meadow }
+
+pub fn Route.stage(self) -> Stage {
+  arrival_hour = if @moves.last() is some(move) { move.arrival_hour() } else { 0 }
+  if @hour < arrival_hour { :under_way } else if @hour == arrival_hour { :ready } else { :hidden }
+}
+
+pub fn Route.has_trodden(self, path: Footpath) -> Bool { @moves.any(move => move.path() == path) }
+
+// Returns why Hermes can't spend the next hour on this order, or none if he can.
+pub fn Route.refusal(self, land: Land, order: Order) -> Refusal? {
+  if @obstacle(land, order) is some(reason) { return reason }
+  if @after(order).can_hide_by_dawn(land) { none } else { :no_cave_by_dawn }
+}
+
+pub fn Route.legal_orders(self, land: Land) -> List<Order> {
+  claim every order: Order { result.has(order) == (@refusal(land, order) is none) }
+
+  // Hermes is never left without a move.
+  claim if @hour < last_hour and @can_hide_by_dawn(land) { result.size > 0 }
+
+  @nearby_orders(land).filter(order => @refusal(land, order) is none)
+}
+
+// Returns the route as it is an hour later.
+pub fn Route.after(self, order: Order) -> Route {
+  require @hour < last_hour
+  require order is :wait or @stage() == :ready
+
+  hour = @hour + 1
+  var moves = copy @moves
+  if order is :drive(to, gait) { moves.push(Move { from: @place(), to, gait, hour }) }
+  Route { hour, moves }
+}
+
+pub fn Route.is_in_cave(self, land: Land) -> Bool {
+  @stage() != :under_way and land.has_cave(@place())
+}
+
+pub fn Route.can_hide_by_dawn(self, land: Land) -> Bool {
+  claim if @hour == last_hour { result == @is_in_cave(land) }
+  claim if @hour < last_hour and result {
+    any order: Order { @refusal(land, order) is none }
+  }
+
+  if @hour == last_hour { return @is_in_cave(land) }
+  @nearby_orders(land)
+    .any(order => @obstacle(land, order) is none and @after(order).can_hide_by_dawn(land))
+}
+
+// The reasons to refuse an order that take no looking ahead.
+fn Route.obstacle(self, land: Land, order: Order) -> Refusal? {
+  if @hour == last_hour { return :night_is_over }
+  match order {
+    :wait if @stage() == :under_way or land.has_cave(@place()) => none
+    :wait => :no_cave_here
+    :drive(_, _) if @stage() != :ready => :not_ready
+    :drive(to, _) if not land.has_path(@place(), to) => :no_path
+    :drive(to, _) if @has_trodden(path_between(@place(), to)) => :trodden
+    :drive(_, _) => none
+  }
+}
+
+// Waiting comes first, so that a search for a cave stops at the first one that it meets.
+fn Route.nearby_orders(self, land: Land) -> List<Order> {
+  claim result.has(:wait)
+  claim every to: Place, gait: Gait {
+    if land.has_path(@place(), to) { result.has(:drive(to, gait)) }
+  }
+
+  var orders: List<Order> = [:wait]
+  neighbors = land.neighbors(@place())
+  for at, to in neighbors {
+    invariant every done in neighbors[..at] {
+      orders.has(:drive(done, :forward)) and orders.has(:drive(done, :backward))
+    }
+
+    orders.push(:drive(to, :forward))
+    orders.push(:drive(to, :backward))
+  }
+
+  orders
+}
