@@ -69,6 +69,7 @@ pub fn Route.legal_orders(self, land: Land) -> List<Order> {
 pub fn Route.after(self, order: Order) -> Route {
   require @hour < last_hour
   require order is :wait or @stage() == :ready
+  claim result.hour == @hour + 1
 
   hour = @hour + 1
   var moves = copy @moves
@@ -81,6 +82,7 @@ pub fn Route.is_in_cave(self, land: Land) -> Bool {
 }
 
 pub fn Route.can_hide_by_dawn(self, land: Land) -> Bool {
+  decreases last_hour - @hour
   claim if @hour == last_hour { result == @is_in_cave(land) }
   claim if @hour < last_hour and result {
     any order: Order { @refusal(land, order) is none }

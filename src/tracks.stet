@@ -1,0 +1,49 @@
+// What a move leaves on the ground, and how much of that Apollo can read.
+import ./route { Hour, Move }
+import ./terrain { Footpath, Place, path_between }
+
+// The tracks on one path. They point from heel to toe, whichever way the herd went.
+pub data Hoofprint { heel: Place, toe: Place, hour: Hour }
+
+pub fn Hoofprint.path(self) -> Footpath { path_between(@heel, @toe) }
+
+pub fn left_by(move: Move) -> Hoofprint {
+  match move.gait {
+    :forward => Hoofprint { heel: move.from, toe: move.to, hour: move.hour }
+    :backward => Hoofprint { heel: move.to, toe: move.from, hour: move.hour }
+  }
+}
+
+// How many hours ago the tracks may have been made.
+pub table Age | least: Int | most: Int {
+  fresh       | 0          | 1
+  cool        | 2          | 4
+  stale       | 5          | 9
+}
+
+pub type Finding = bare | prints(toward: Place, age: Age)
+
+pub data Clue { hour: Hour, path: Footpath, finding: Finding }
+
+// Returns what Apollo sees on a path at the end of this hour.
+pub fn inspect(ground: [Hoofprint], path: Footpath, hour: Hour) -> Clue {
+  require ground.all(print => 1 <= print.hour <= hour)
+  claim result.path == path and result.hour == hour
+
+  // The ground never lies. It's bare just when nothing is there, and otherwise Apollo sees the
+  // direction of tracks that are there, and an age that's true of them.
+  claim (result.finding == :bare) == every print in ground { print.path() != path }
+  claim if result.finding is :prints(toward, age) {
+    any print in ground {
+      print.path() == path and print.toe == toward and age.least <= hour - print.hour <= age.most
+    }
+  }
+
+  found = ground.first_where(print => print.path() == path)
+    else return Clue { hour, path, finding: :bare }
+  Clue { hour, path, finding: :prints(found.toe, age_after(hour - found.hour)) }
+}
+
+fn age_after(hours: Int) -> Age {
+  if hours <= Age.fresh.most { :fresh } else if hours <= Age.cool.most { :cool } else { :stale }
+}
