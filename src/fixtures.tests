@@ -1,8 +1,11 @@
 // Helpers that the tests share.
+import ./night { Night }
 import ./route { Order, Route }
-import ./terrain { Land, Place }
+import ./terrain { Footpath, Land, Place, path_between }
 
 pub fn at(initial: Char) -> Place { Place(Int(initial) - Int('A')) }
+
+pub fn between(a: Char, b: Char) -> Footpath { path_between(at(a), at(b)) }
 
 pub fn walk(initial: Char) -> Order { :drive(at(initial), :forward) }
 
@@ -27,4 +30,10 @@ pub fn route_of(orders: [Order]) -> Route {
   }
 
   made
+}
+
+pub fn night_after(orders: [Order]) -> Night {
+  var game = Night(sample_land())
+  for order in orders { game.pass_hour(order) }
+  game
 }

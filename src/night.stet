@@ -1,13 +1,20 @@
-// One game as it really is: the secret trail, and the hoofprints that it has left.
+// One game as it really is: the secret trail, the hoofprints that it has left, and what Apollo
+// has made of them.
+import ./notebook { Notebook }
 import ./route { Move, Order, Route, last_hour }
-import ./terrain { Land }
-import ./tracks { Hoofprint }
+import ./terrain { Footpath, Land }
+import ./tracks { Clue, Hoofprint }
 
 pub type Night {
   pub readonly land: Land,
   pub readonly trail: Route,
   pub readonly ground: List<Hoofprint>,
+  pub readonly notes: Notebook,
 }
+  // The true route is always among those that Apollo still considers possible.
+  claim @notes.routes.has(@trail)
+  claim @notes.land == @land and @notes.hour == @trail.hour
+
   // Every hoofprint matches one recorded move, and every move has its hoofprint.
   claim @ground.size == @trail.moves.size
   claim every i in 0..@ground.size { is_print_of(@ground[i], @trail.moves[i]) }
@@ -30,8 +37,9 @@ spec fn is_print_of(print: Hoofprint, move: Move) -> Bool {
 
 pub fn Night.new(land: Land) -> Night {
   require Route.at_dusk().can_hide_by_dawn(land)
+  claim result.notes == Notebook(land)
 
-  Night { land, trail: Route.at_dusk(), ground: [] }
+  Night { land, trail: Route.at_dusk(), ground: [], notes: Notebook(land) }
 }
 
 pub fn Night.is_dawn(self) -> Bool { @trail.hour == last_hour }
@@ -41,8 +49,26 @@ pub fn Night.pass_hour(edit self, order: Order) {
   require @trail.refusal(@land, order) is none
   claim @trail == (old @trail).after(order)
 
+  // Apollo learns nothing from the order, only that time has passed.
+  claim @notes == (old @notes).an_hour_later()
+
+  @notes = @notes.an_hour_later()
   @trail = @trail.after(order)
   if order is :drive(_, _) {
     @ground.push(tracks.left_by(@trail.moves[@trail.moves.size - 1]))
   }
+}
+
+// Apollo inspects a path.
+pub fn Night.look(edit self, path: Footpath) -> Clue {
+  require @notes.may_look() and @land.paths.has(path)
+  claim result == tracks.inspect(@ground, path, @trail.hour)
+  claim @trail == old @trail
+
+  // He learns what's on that path, and nothing else.
+  claim @notes == (old @notes).with_clue(result)
+
+  clue = tracks.inspect(@ground, path, @trail.hour)
+  @notes = @notes.with_clue(clue)
+  clue
 }

@@ -77,6 +77,24 @@ pub fn Route.after(self, order: Order) -> Route {
   Route { hour, moves }
 }
 
+// Returns every route that this one could have become an hour later.
+pub fn Route.continuations(self, land: Land) -> List<Route> {
+  claim every order: Order {
+    if @refusal(land, order) is none { result.has(@after(order)) }
+  }
+
+  claim every next in result { next.follows(self) }
+
+  @legal_orders(land).map(order => @after(order))
+}
+
+// It's an hour later than `earlier`, and any move that it adds was begun in that hour.
+pub spec fn Route.follows(self, earlier: Route) -> Bool {
+  @hour == earlier.hour + 1
+    and (every move in earlier.moves { @moves.has(move) })
+    and (every move in @moves { earlier.moves.has(move) or move.hour == @hour })
+}
+
 pub fn Route.is_in_cave(self, land: Land) -> Bool {
   @stage() != :under_way and land.has_cave(@place())
 }

@@ -1,5 +1,5 @@
 // What a move leaves on the ground, and how much of that Apollo can read.
-import ./route { Hour, Move }
+import ./route { Hour, Move, Route }
 import ./terrain { Footpath, Place, path_between }
 
 // The tracks on one path. They point from heel to toe, whichever way the herd went.
@@ -24,6 +24,18 @@ pub table Age | least: Int | most: Int {
 pub type Finding = bare | prints(toward: Place, age: Age)
 
 pub data Clue { hour: Hour, path: Footpath, finding: Finding }
+
+// Whether Apollo would have found this clue, had the herd taken this route.
+pub fn Clue.allows(self, candidate: Route) -> Bool {
+  match @finding {
+    :bare => candidate.moves.all(move => move.path() != @path or move.hour > @hour)
+    :prints(toward, age) => candidate.moves.any(
+      move => move.path() == @path
+        and left_by(move).toe == toward
+        and age.least <= @hour - move.hour <= age.most
+    )
+  }
+}
 
 // Returns what Apollo sees on a path at the end of this hour.
 pub fn inspect(ground: [Hoofprint], path: Footpath, hour: Hour) -> Clue {

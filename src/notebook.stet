@@ -1,0 +1,62 @@
+// All that Apollo knows: the map, the hour, the clues that he has found, and every route that
+// they still allow. Nothing here can see the true trail.
+import ./route { Hour, Order, Route, last_hour }
+import ./terrain { Land, Place, place_count }
+import ./tracks { Clue }
+
+// Hermes has a head start. From this hour on, Apollo inspects one path at the end of each hour.
+pub const first_look_hour = 5
+
+pub type Notebook {
+  pub readonly land: Land,
+  pub readonly hour: Hour,
+  pub readonly clues: List<Clue>,
+  pub readonly routes: List<Route>,
+}
+  claim every candidate in @routes { candidate.hour == @hour }
+  claim every clue in @clues { clue.hour <= @hour }
+
+  // Apollo keeps no route that contradicts what he found.
+  claim every candidate in @routes, clue in @clues { clue.allows(candidate) }
+
+pub fn Notebook.new(land: Land) -> Notebook {
+  Notebook { land, hour: 0, clues: [], routes: [Route.at_dusk()] }
+}
+
+pub fn Notebook.may_look(self) -> Bool {
+  @hour >= first_look_hour and @clues.all(clue => clue.hour < @hour)
+}
+
+// Apollo doesn't see Hermes move, so each route branches into all that Hermes could have done.
+pub fn Notebook.an_hour_later(self) -> Notebook {
+  require @hour < last_hour
+  claim result.land == @land and result.hour == @hour + 1 and result.clues == @clues
+  claim every candidate in @routes, order: Order {
+    if candidate.refusal(@land, order) is none { result.routes.has(candidate.after(order)) }
+  }
+
+  routes = @routes.flat_map(candidate => candidate.continuations(@land))
+  Notebook { land: copy @land, hour: @hour + 1, clues: copy @clues, routes }
+}
+
+pub fn Notebook.with_clue(self, clue: Clue) -> Notebook {
+  require clue.hour == @hour
+  claim result.land == @land and result.hour == @hour and result.clues == @clues + [clue]
+  claim every candidate in @routes { result.routes.has(candidate) == clue.allows(candidate) }
+
+  routes = @routes.filter(candidate => clue.allows(candidate))
+  Notebook { land: copy @land, hour: @hour, clues: copy @clues + [clue], routes }
+}
+
+// For each place, the number of routes that lead there.
+pub fn Notebook.suspicions(self) -> [Int; place_count] {
+  var counts = [0; place_count]
+  for candidate in @routes { counts[candidate.place()] += 1 }
+  counts
+}
+
+// The places that some route leads to, from the most suspected down. Ties are in map order.
+pub fn Notebook.suspects(self) -> List<Place> {
+  counts = @suspicions()
+  terrain.all_places().filter(place => counts[place] > 0).sorted_by(place => -counts[place])
+}
