@@ -1,0 +1,48 @@
+// The computer's Apollo. He's given his notebook and nothing else, so he can't peek at the trail.
+import ./notebook { Notebook }
+import ./route { Hour }
+import ./terrain { Footpath, Place, place_count }
+import ./tracks { Finding, Hoofprint }
+
+// What one route would have left on the ground, and where it leads.
+data Theory { ground: List<Hoofprint>, place: Place }
+
+// Picks the path that promises to tell him most about where the herd is.
+pub fn choose_path(notes: Notebook) -> Footpath {
+  claim notes.land.paths.has(result)
+
+  theories = notes.routes.map(candidate => Theory {
+    ground: candidate.moves.map(tracks.left_by),
+    place: candidate.place(),
+  })
+
+  notes.land.paths.max_by(path => promise(theories, path, notes.hour))
+    else panic("the map has no paths")
+}
+
+// Picks the place that the most routes lead to, which at dawn is a cave.
+pub fn choose_cave(notes: Notebook) -> Place {
+  notes.suspects().first() else panic("the true route is always possible")
+}
+
+// Groups the theories by what he'd find on the path. It's best if each group agrees about where the
+// herd is. Failing that, small groups narrow down the route, and tracks confirm it.
+fn promise(theories: [Theory], path: Footpath, hour: Hour) -> (Int, Int, Bool) {
+  var groups = Map<Finding, [Int; place_count]>()
+  for theory in theories {
+    finding = tracks.inspect(theory.ground, path, hour).finding
+    groups.get_or_insert(finding, [0; place_count])[theory.place] += 1
+  }
+
+  var agreement = 0, crowding = 0
+  for _, counts in groups {
+    size = counts.sum()
+    agreement += counts.sum(count => count * count) * precision / size
+    crowding += size * size
+  }
+
+  (agreement, -crowding, not groups.has(:bare))
+}
+
+// Agreement is a fraction, and is kept in thousandths.
+const precision = 1000

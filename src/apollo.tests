@@ -1,0 +1,64 @@
+import ./fixtures { at, back, between, night_after, walk }
+import ./hermes { Hermes }
+import ./night { Night }
+import ./route { Order }
+
+fn play_out(seed: Int) -> Night {
+  var game = Night(terrain.generate(u64(seed))), thief = Hermes(u64(seed))
+  while not game.is_dawn() {
+    game.pass_hour(thief.choose_order(game.land, game.trail))
+    if game.notes.may_look() { _ = game.look(choose_path(game.notes)) }
+  }
+
+  game
+}
+
+test "two different trails get the same looks until one shows a difference" {
+  var north = night_after([walk('H'), walk('C'), walk('B'), walk('A')])
+  var west = night_after([walk('L'), walk('K'), walk('F'), walk('A')])
+  var same_looks = 0
+  while not north.is_dawn() {
+    north.pass_hour(:wait)
+    west.pass_hour(:wait)
+    path = choose_path(north.notes)
+    expect choose_path(west.notes) == path
+    same_looks += 1
+    if north.look(path) != west.look(path) { break }
+  }
+
+  expect same_looks >= 2
+}
+
+test "with his last look, Apollo settles which of two caves it is" {
+  for cave in ['A', 'G'] {
+    var game = night_after([back('N'), :wait, back('I'), :wait, back('H')])
+    for (path, order) in [
+      (between('H', 'I'), Order.wait),
+      (between('H', 'I'), back('C')),
+      (between('C', 'H'), Order.wait),
+      (between('C', 'H'), walk('B')),
+      (between('B', 'C'), walk(cave)),
+    ] {
+      _ = game.look(path)
+      game.pass_hour(order)
+    }
+
+    expect game.notes.suspects() == [at('A'), at('G')]
+    _ = game.look(choose_path(game.notes))
+    expect choose_cave(game.notes) == at(cave)
+  }
+}
+
+// Guessing would find one herd in eight.
+test "between the computer's players, either may win" {
+  set_time_limit(120s)
+  var found = 0
+  for seed in 0..60 {
+    game = play_out(seed)
+    expect game.notes.clues.size == 6
+    expect game.land.has_cave(choose_cave(game.notes))
+    if choose_cave(game.notes) == game.trail.place() { found += 1 }
+  }
+
+  expect 24 <= found <= 45
+}
