@@ -1,7 +1,6 @@
 // backward-cattle [--seed N]
 import cli
-import ./chart
-import ./terrain
+import ./play
 
 // A hidden pursuit, in which Hermes can make hoofprints point the wrong way.
 data Options {
@@ -17,6 +16,6 @@ fn main() -> u8 {
   options = cli.read<Options>("backward-cattle") catch e { return cli.report(e) }
   seed = options.seed else u64(Random.below(random_seed_count))
   Console.print("THE BACKWARD CATTLE (seed {seed})")
-  for line in chart.draw(terrain.generate(seed), :wide) { Console.print(line) }
+  play.run(seed)
   0
 }

@@ -5,4 +5,4 @@ set -eu
 "$PROGRAM" --seed 7 > first
 "$PROGRAM" --seed 7 > second
 cmp first second
-grep -q Meadow first
+grep -q 'wins!' first

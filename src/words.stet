@@ -1,0 +1,56 @@
+// Puts moves, clues and suspicions into words.
+import ./notebook { Notebook }
+import ./route { Move, Route }
+import ./terrain { Place, name }
+import ./tracks { Clue }
+
+// A whole percentage that never rounds a chance away, or up to a certainty.
+pub fn share(count: Int, total: Int) -> Text {
+  require 0 <= count <= total and total > 0
+
+  percent = (count * 100 + total / 2) / total
+  if percent == 0 and count > 0 { return "<1%" }
+  if percent == 100 and count < total { return ">99%" }
+  "{percent}%"
+}
+
+pub fn route_count(count: Int) -> Text { count.with_noun("route", "routes") }
+
+// What Hermes did with the route's latest hour.
+pub fn latest_hour(trail: Route) -> Text {
+  last = trail.moves.last() else panic("the herd moves in the first hour")
+  if last.hour == trail.hour { return move(last) }
+  if trail.stage() == :hidden { return "The herd lies hidden in {name(last.to)} Cave." }
+  "The herd shuffles on backward, and reaches {name(last.to)}."
+}
+
+fn move(made: Move) -> Text {
+  match made.gait {
+    :forward => "Hermes walks the herd from {name(made.from)} to {name(made.to)}."
+    :backward => "Hermes backs the herd from {name(made.from)} to {name(made.to)}."
+      + " The prints point to {name(tracks.left_by(made).toe)}."
+  }
+}
+
+pub fn clue(found: Clue) -> Text {
+  path = "{name(found.path.low)}-{name(found.path.high)}"
+  :prints(toward, age) = found.finding else return "{path}: no prints by hour {found.hour}"
+  earliest = max(found.hour - age.most, 1)
+  latest = found.hour - age.least
+  hours = if earliest == latest { "hour {latest}" } else { "hours {earliest} to {latest}" }
+  "{path}: {age} prints pointing to {name(toward)}, from {hours}"
+}
+
+pub fn suspicion(notes: Notebook) -> Text {
+  counts = notes.suspicions()
+  leaders = notes.suspects()
+    .first_items(3)
+    .map(place => "{name(place)} {share(counts[place], notes.routes.size)}")
+  "{route_count(notes.routes.size)} left. Most suspected: {leaders.join(", ")}."
+}
+
+pub fn verdict(trail: Route, searched: Place) -> Text {
+  search = "Apollo searches {name(searched)} Cave"
+  if searched == trail.place() { return "{search}, and finds his cattle. Apollo wins!" }
+  "{search}, and finds only bats.\nThe cattle are in {name(trail.place())} Cave. Hermes wins!"
+}

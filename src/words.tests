@@ -1,0 +1,36 @@
+import ./fixtures { at, back, between, route_of, walk }
+
+expect share(0, 7) == "0%" and share(7, 7) == "100%"
+expect share(1, 3) == "33%" and share(2, 3) == "67%"
+expect share(1, 1000) == "<1%" and share(999, 1000) == ">99%"
+
+test "each hour of a trail is told" {
+  orders: List<route.Order> = [walk('N'), back('O'), :wait, :wait]
+  expect [1, 2, 3, 4].map(hour => latest_hour(route_of(orders[..hour]))) == [
+    "Hermes walks the herd from Meadow to Nettle.",
+    "Hermes backs the herd from Nettle to Olive. The prints point to Nettle.",
+    "The herd shuffles on backward, and reaches Olive.",
+    "The herd lies hidden in Olive Cave.",
+  ]
+}
+
+test "Apollo wins only by searching the herd's cave" {
+  trail = route_of([walk('N'), walk('O')])
+  expect verdict(trail, at('O')) == "Apollo searches Olive Cave, and finds his cattle. Apollo wins!"
+  expect verdict(trail, at('S'))
+    == "Apollo searches Sage Cave, and finds only bats.\nThe cattle are in Olive Cave. Hermes wins!"
+}
+
+fn clue_text(hour: route.Hour, finding: tracks.Finding) -> Text {
+  clue(Clue { hour, path: between('O', 'N'), finding })
+}
+
+test "a clue says in which hours its prints may have been made" {
+  expect clue_text(7, :bare) == "Nettle-Olive: no prints by hour 7"
+  expect clue_text(7, :prints(at('O'), :fresh))
+    == "Nettle-Olive: fresh prints pointing to Olive, from hours 6 to 7"
+  expect clue_text(7, :prints(at('N'), :cool))
+    == "Nettle-Olive: cool prints pointing to Nettle, from hours 3 to 5"
+  expect clue_text(6, :prints(at('N'), :stale))
+    == "Nettle-Olive: stale prints pointing to Nettle, from hour 1"
+}
