@@ -1,5 +1,8 @@
 // Draws the map as lines of text.
-import ./terrain { Land, Place, place_count, side }
+import ./notebook { Notebook }
+import ./route { Route }
+import ./terrain { Footpath, Land, Place, place_count, side }
+import ./words
 
 // A wide chart has whole names. Two narrow ones, with initials, fit side by side in 80 columns.
 pub table Scale | place_width: Size | path_width: Size {
@@ -7,23 +10,82 @@ pub table Scale | place_width: Size | path_width: Size {
   narrow        | 3                 | 4
 }
 
-pub fn draw(land: Land, scale: Scale) -> List<Text> {
+type Mark = bare | arrow(toward: Place) | backward_arrow(toward: Place)
+
+// What's written on a chart: a caption under some places, and a mark on some paths.
+pub type Overlay { captions: Map<Place, Text> = Map(), marks: Map<Footpath, Mark> = Map() }
+
+// The way that the herd really went.
+pub fn trail_overlay(trail: Route) -> Overlay {
+  var overlay = Overlay {}
+  overlay.captions[trail.place()] = "herd"
+  for move in trail.moves {
+    overlay.marks[move.path()] = match move.gait {
+      :forward => :arrow(move.to)
+      :backward => :backward_arrow(move.to)
+    }
+  }
+
+  overlay
+}
+
+// What Apollo last saw on each path, and the share of his routes that lead to each place.
+pub fn suspicion_overlay(notes: Notebook) -> Overlay {
+  var overlay = Overlay {}
+  for place, count in notes.suspicions() {
+    if count > 0 {
+      overlay.captions[place] = words.share(count, notes.routes.size)
+    }
+  }
+
+  for clue in notes.clues {
+    overlay.marks[clue.path] = match clue.finding {
+      :bare => :bare
+      :prints(toward, _) => :arrow(toward)
+    }
+  }
+
+  overlay
+}
+
+pub fn draw(land: Land, scale: Scale, overlay: Overlay = Overlay {}) -> List<Text> {
   var canvas = Canvas.new(scale)
   for path in land.paths {
     (x, y) = canvas.center(path.low)
+    mark = overlay.marks.get(path)
     if path.high == path.low + 1 {
-      canvas.write(x + scale.place_width / 2 + 1, y, "-".repeat(scale.path_width))
+      canvas.write(x + scale.place_width / 2 + 1, y, across(path, mark, scale.path_width))
     } else {
-      canvas.write(x, y + 2, "|")
+      canvas.write_centered(x, y + 2, down(path, mark))
     }
   }
 
   for place in 0..place_count {
     (x, y) = canvas.center(place)
     canvas.write_centered(x, y, label(land, place, scale))
+    if overlay.captions.get(place) is some(caption) { canvas.write_centered(x, y + 1, caption) }
   }
 
   canvas.lines()
+}
+
+fn across(path: Footpath, mark: Mark?, width: Size) -> Text {
+  match mark {
+    none => "-".repeat(width)
+    some(:bare) => "xx".pad_start(width / 2 + 1, '-').pad_end(width, '-')
+    some(:arrow(toward)) => (if toward == path.high { ">" } else { "<" }).repeat(width)
+    some(:backward_arrow(toward)) =>
+      (if toward == path.high { "~>" } else { "<~" }).repeat(width / 2)
+  }
+}
+
+fn down(path: Footpath, mark: Mark?) -> Str {
+  match mark {
+    none => "|"
+    some(:bare) => "x"
+    some(:arrow(toward)) => if toward == path.high { "v" } else { "^" }
+    some(:backward_arrow(toward)) => if toward == path.high { "~v~" } else { "~^~" }
+  }
 }
 
 fn label(land: Land, place: Place, scale: Scale) -> Text {

@@ -1,6 +1,7 @@
 // Runs a game from dusk to dawn.
 import ./apollo
 import ./chart
+import ./dawn
 import ./hermes { Hermes }
 import ./night { Night }
 import ./route { last_hour }
@@ -22,5 +23,5 @@ pub fn run(seed: u64) {
   }
 
   Console.print("\n== Dawn ==")
-  Console.print(words.verdict(game.trail, searched: apollo.choose_cave(game.notes)))
+  Console.print(dawn.report(game, searched: apollo.choose_cave(game.notes)))
 }
