@@ -4,10 +4,15 @@ import ./route { Hour }
 import ./terrain { Footpath, Place, place_count }
 import ./tracks { Finding, Hoofprint }
 
+const closing_in_hour = 9
+
+// Agreement is a fraction, and is kept in thousandths.
+const precision = 1000
+
 // What one route would have left on the ground, and where it leads.
 data Theory { ground: List<Hoofprint>, place: Place }
 
-// Picks the path that promises to tell him most about where the herd is.
+// Picks the path that promises to tell him most.
 pub fn choose_path(notes: Notebook) -> Footpath {
   claim notes.land.paths.has(result)
 
@@ -25,8 +30,9 @@ pub fn choose_cave(notes: Notebook) -> Place {
   notes.suspects().first() else panic("the true route is always possible")
 }
 
-// Groups the theories by what he'd find on the path. It's best if each group agrees about where the
-// herd is. Failing that, small groups narrow down the route, and tracks confirm it.
+// Groups the theories by what he'd find on the path. For most of the night he wants small groups,
+// which put him on the trail. Near dawn it matters more that each group agrees about where the herd
+// is. With nothing left to learn, he'd rather look at tracks than at bare ground.
 fn promise(theories: [Theory], path: Footpath, hour: Hour) -> (Int, Int, Bool) {
   var groups = Map<Finding, [Int; place_count]>()
   for theory in theories {
@@ -41,8 +47,5 @@ fn promise(theories: [Theory], path: Footpath, hour: Hour) -> (Int, Int, Bool) {
     crowding += size * size
   }
 
-  (agreement, -crowding, not groups.has(:bare))
+  (if hour >= closing_in_hour { agreement } else { 0 }, -crowding, not groups.has(:bare))
 }
-
-// Agreement is a fraction, and is kept in thousandths.
-const precision = 1000

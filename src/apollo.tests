@@ -50,15 +50,17 @@ test "with his last look, Apollo settles which of two caves it is" {
 }
 
 // Guessing would find one herd in eight.
-test "between the computer's players, either may win" {
+test "between the computer's players, Apollo usually finds tracks, and either may win" {
   set_time_limit(120s)
-  var found = 0
+  var found = 0, tracked = 0
   for seed in 0..60 {
     game = play_out(seed)
     expect game.notes.clues.size == 6
     expect game.land.has_cave(choose_cave(game.notes))
     if choose_cave(game.notes) == game.trail.place() { found += 1 }
+    if game.notes.clues.any(clue => clue.finding != :bare) { tracked += 1 }
   }
 
-  expect 24 <= found <= 45
+  expect 33 <= found <= 54
+  expect tracked >= 50
 }
