@@ -48,6 +48,14 @@ pub fn suspicion_overlay(notes: Notebook) -> Overlay {
   overlay
 }
 
+// Hermes sees his own trail, and can watch Apollo's suspicions grow.
+pub fn for_hermes(trail: Route, notes: Notebook) -> Text {
+  var captions = suspicion_overlay(notes).captions
+  edit here = captions.get(trail.place()) else panic("the true route is always possible")
+  here = "* {here} *"
+  draw(notes.land, :wide, Overlay { captions, marks: trail_overlay(trail).marks }).join("\n")
+}
+
 pub fn draw(land: Land, scale: Scale, overlay: Overlay = Overlay {}) -> List<Text> {
   var canvas = Canvas.new(scale)
   for path in land.paths {

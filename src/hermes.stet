@@ -12,7 +12,7 @@ pub type Hermes { rng: random.Rng }
 pub fn Hermes.new(seed: u64) -> Hermes { Hermes { rng: random.stream(seed, 1) } }
 
 pub fn Hermes.choose_order(edit self, land: Land, trail: Route) -> Order {
-  require trail.hour < route.last_hour and trail.can_hide_by_dawn(land)
+  proved require trail.hour < route.last_hour and trail.can_hide_by_dawn(land)
   claim trail.refusal(land, result) is none
 
   legal = trail.legal_orders(land)

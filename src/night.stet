@@ -61,7 +61,7 @@ pub fn Night.pass_hour(edit self, order: Order) {
 
 // Apollo inspects a path.
 pub fn Night.look(edit self, path: Footpath) -> Clue {
-  require @notes.may_look() and @land.paths.has(path)
+  proved require @notes.may_look() and @land.paths.has(path)
   claim result == tracks.inspect(@ground, path, @trail.hour)
   claim @trail == old @trail
 

@@ -1,7 +1,7 @@
 // Puts moves, clues and suspicions into words.
 import ./notebook { Notebook }
-import ./route { Move, Route }
-import ./terrain { Place, name }
+import ./route { Gait, Move, Refusal, Route }
+import ./terrain { Land, Place, initial, name }
 import ./tracks { Clue }
 
 // A whole percentage that never rounds a chance away, or up to a certainty.
@@ -30,6 +30,29 @@ fn move(made: Move) -> Text {
     :backward => "Hermes backs the herd from {name(made.from)} to {name(made.to)}."
       + " The prints point to {name(tracks.left_by(made).toe)}."
   }
+}
+
+// Lists the orders that Hermes may give.
+pub fn choices(land: Land, trail: Route) -> Text {
+  orders = trail.legal_orders(land)
+  var groups = List<Text>()
+  for gait in Gait.all {
+    places = terrain.all_places().filter(to => orders.has(:drive(to, gait)))
+    verb = if gait == :forward { "walk" } else { "back" }
+    if not places.is_empty() { groups.push("{verb} {places.map(initial).join("/")}") }
+  }
+
+  if orders.has(:wait) { groups.push("hide") }
+  "The herd is at {name(trail.place())}. Your move? ({groups.join(", ")})"
+}
+
+pub table refusal(reason: Refusal) -> Str {
+  :night_is_over   => "The night is over."
+  :not_ready       => "The herd can't set out now."
+  :no_path         => "No path leads there from here."
+  :trodden         => "The herd won't tread the same path twice."
+  :no_cave_here    => "There's no cave here to hide in."
+  :no_cave_by_dawn => "That way, the herd couldn't reach a cave by dawn."
 }
 
 pub fn clue(found: Clue) -> Text {

@@ -1,0 +1,19 @@
+import ./fixtures { at }
+
+expect parse("walk Nettle") == :drive(at('N'), :forward)
+expect parse("  B   oli ") == :drive(at('O'), :backward)
+expect parse("HIDE") == :hide
+expect parse("walk nettles") fails :unknown_place
+expect parse("walk z") fails :unknown_place
+expect parse("walk") fails :unknown_command
+expect parse("walk n o") fails :unknown_command
+expect parse("") fails :unknown_command
+
+test "every place can be named by its name or its initial" (to: Place) {
+  expect parse("w {terrain.name(to)}") == :drive(to, :forward)
+  expect parse("back {terrain.initial(to)}") == :drive(to, :backward)
+}
+
+test "any bytes are a command or a mistake" (line: List<u8>) {
+  _ = parse(line) catch _ {}
+}

@@ -1,0 +1,31 @@
+// The rules and the commands, as the player is told them.
+import ./command { Mistake }
+
+pub const rules = """
+  Hermes is one day old, and has stolen Apollo's cattle from the Meadow. He has
+  ten hours to drive them, unseen, into one of the [caves].
+
+  - Walking a path takes an hour. Backing along it takes two, and leaves prints
+    that point the wrong way.
+  - The herd treads no path twice. It stops only in a cave, and then for good.
+  - From hour 5, Apollo inspects one path an hour. He sees which way any prints
+    point, and if they're fresh (0-1 hours old), cool (2-4) or stale (5 or more).
+  - At dawn he searches one cave, and wins if the herd is in it.
+  """
+
+pub const hermes_commands = """
+  You are Hermes. A place's initial will do for its name.
+    walk PLACE   (or w) drive the herd forward, in one hour
+    back PLACE   (or b) drive it backward, in two
+    hide         stay in this cave until dawn
+    map, help, quit
+  The map shows your trail, >> forward and ~> backward, and the herd as *.
+  A percentage is the share of Apollo's possible routes that lead to a place.
+  """
+
+pub const not_now = "You can't do that now. Type help for the commands."
+
+pub table correction(mistake: Mistake) -> Str {
+  :unknown_command => "That isn't a command. Type help for the list."
+  :unknown_place   => "No place on the map has that name."
+}
