@@ -56,6 +56,13 @@ pub fn for_hermes(trail: Route, notes: Notebook) -> Text {
   draw(notes.land, :wide, Overlay { captions, marks: trail_overlay(trail).marks }).join("\n")
 }
 
+// Apollo sees only what's in his notebook.
+pub fn for_apollo(notes: Notebook) -> Text {
+  var lines = draw(notes.land, :wide, suspicion_overlay(notes))
+  for clue in notes.clues { lines.push("  {words.clue(clue)}") }
+  lines.join("\n")
+}
+
 pub fn draw(land: Land, scale: Scale, overlay: Overlay = Overlay {}) -> List<Text> {
   var canvas = Canvas.new(scale)
   for path in land.paths {

@@ -1,17 +1,27 @@
 // Reads a line that the player typed.
 import ./route { Gait }
-import ./terrain { Place }
+import ./terrain { Footpath, Place, path_between }
 
-pub type Command = drive(to: Place, gait: Gait) | hide | map | help | quit
+pub type Command =
+  | drive(to: Place, gait: Gait)
+  | hide
+  | look(Footpath)
+  | search(Place)
+  | map
+  | help
+  | quit
 
 pub type Mistake = unknown_command | unknown_place
 
 pub fn parse(line: [u8]) -> Command {
-  lowered = line.lower_ascii().utf8_lossy()
+  // A path is printed as Nettle-Olive, so it can be typed that way too.
+  lowered = line.lower_ascii().utf8_lossy().replace("-", " ")
   match lowered.words().list() {
     ["walk" | "w", to] => :drive(place(to), :forward)
     ["back" | "b", to] => :drive(place(to), :backward)
     ["hide"] => :hide
+    ["look" | "l", a, b] => :look(path_between(place(a), place(b)))
+    ["search" | "s", cave] => :search(place(cave))
     ["map"] => :map
     ["help" | "?"] => :help
     ["quit"] => :quit

@@ -1,8 +1,12 @@
-import ./fixtures { at }
+import ./fixtures { at, between }
 
 expect parse("walk Nettle") == :drive(at('N'), :forward)
 expect parse("  B   oli ") == :drive(at('O'), :backward)
 expect parse("HIDE") == :hide
+expect parse("look o n") == :look(between('N', 'O'))
+expect parse("l Nettle-Olive") == :look(between('N', 'O'))
+expect parse("search sage") == :search(at('S'))
+expect parse("look n") fails :unknown_command
 expect parse("walk nettles") fails :unknown_place
 expect parse("walk z") fails :unknown_place
 expect parse("walk") fails :unknown_command

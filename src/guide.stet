@@ -23,6 +23,15 @@ pub const hermes_commands = """
   A percentage is the share of Apollo's possible routes that lead to a place.
   """
 
+pub const apollo_commands = """
+  You are Apollo. A place's initial will do for its name.
+    look PLACE PLACE   (or l) inspect the path between two neighbors
+    search CAVE        (or s) at dawn, go in after the herd
+    map, help, quit
+  The map shows the prints that you've found as >>, and bare paths as x.
+  A percentage is the share of the possible routes that lead to a place.
+  """
+
 pub const not_now = "You can't do that now. Type help for the commands."
 
 pub table correction(mistake: Mistake) -> Str {

@@ -2,8 +2,10 @@
 import cli
 import io
 import ./guide
+import ./hermes { Hermes }
 import ./play { Role }
 import ./prompts { Stopped }
+import ./terrain
 
 // A hidden pursuit, in which Hermes can make hoofprints point the wrong way.
 data Options {
@@ -22,7 +24,7 @@ fn main() -> u8 {
   Console.print("THE BACKWARD CATTLE (seed {seed})\n\n{guide.rules}\n")
 
   var input = io.stdin()
-  play.run(edit input, options.role, seed) catch e {
+  play.run(edit input, options.role, terrain.generate(seed), Hermes(seed)) catch e {
     return match e {
       Stopped(:quit) => 0
       Stopped(:input_ended) => io.report(1, "backward-cattle: the input ended before the game did")

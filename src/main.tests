@@ -57,3 +57,29 @@ test "input that ends in the middle of a game is reported" with scenarios {
     expect outcome.stderr == "backward-cattle: the input ended before the game did\n"
   })
 }
+
+// With this seed the computer's Hermes goes by Nettle, Olive, Thyme, Yarrow and Xanthe to Sage.
+const six_looks: [Str; 6] = ["l m n", "l o t", "l t y", "l x y", "l s x", "l s t"]
+
+test "Apollo wins by searching the right cave, and loses otherwise" with scenarios {
+  with_game(() => {
+    won = transcript("apollo", six_looks[..] + ["search sage"])
+    expect won.contains("Meadow-Nettle: cool prints pointing to Meadow, from hours 1 to 3.\n")
+    expect won.ends_with("Apollo searches Sage Cave, and finds his cattle. Apollo wins!\n")
+    expect transcript("apollo", six_looks[..] + ["search olive"])
+      .ends_with("The cattle are in Sage Cave. Hermes wins!\n")
+  })
+}
+
+test "Apollo's slips cost him neither a look nor his search" with scenarios {
+  with_game(() => {
+    early: List<Str> = ["look f g", "search sage", "walk n"]
+    late: List<Str> = ["search thyme", "look m n", "search sage"]
+    printed = transcript("apollo", early + six_looks[..] + late)
+    expect printed.contains("No path joins Fern and Gorse.")
+    expect printed.contains("Thyme is a pasture, and the herd is in a cave.")
+    expect printed.count(guide.not_now) == 3
+    expect printed.count("\nApollo inspects") == 6
+    expect printed.ends_with("Apollo wins!\n")
+  })
+}

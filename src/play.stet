@@ -8,38 +8,62 @@ import ./hermes { Hermes }
 import ./night { Night }
 import ./prompts
 import ./route { last_hour }
-import ./terrain
+import ./terrain { Land }
 import ./words
 
-pub type Role = hermes | watch
+pub type Role = hermes | apollo | watch
 
-pub fn run(edit input: io.Reader, role: Role, seed: u64) {
-  var game = Night(terrain.generate(seed)), thief = Hermes(seed)
-  match role {
-    :hermes => Console.print(guide.hermes_commands)
-    :watch => Console.print(chart.draw(game.land, :wide).join("\n"))
-  }
+pub fn run(edit input: io.Reader, role: Role, land: Land, opponent: Hermes) {
+  var game = Night(land), thief = copy opponent
+  Console.print(match role {
+    :hermes => guide.hermes_commands
+    :apollo => guide.apollo_commands
+    :watch => chart.draw(land, :wide).join("\n")
+  })
 
   while not game.is_dawn() {
     Console.print("\n== Hour {game.trail.hour + 1} of {last_hour} ==")
-
-    // A herd that's under way or hidden can only wait, so the player isn't asked.
-    order = if role == :hermes and game.trail.stage() == :ready {
-      prompts.ask_order(edit input, game)
-    } else {
-      thief.choose_order(game.land, game.trail)
-    }
-
-    // allow(slow-guard): the order is checked again only ten times in a game.
-    game.pass_hour(order)
-    Console.print(words.latest_hour(game.trail))
-    if game.notes.may_look() {
-      clue = game.look(apollo.choose_path(game.notes))
-      Console.print("Apollo inspects {words.clue(clue)}.")
-      Console.print(words.suspicion(game.notes))
-    }
+    hermes_turn(edit input, role, edit game, edit thief)
+    if game.notes.may_look() { apollo_turn(edit input, role, edit game) }
   }
 
   Console.print("\n== Dawn ==")
-  Console.print(dawn.report(game, searched: apollo.choose_cave(game.notes)))
+  searched = if role == :apollo {
+    prompts.ask_cave(edit input, game.notes)
+  } else {
+    apollo.choose_cave(game.notes)
+  }
+
+  Console.print(dawn.report(game, searched))
+}
+
+fn hermes_turn(edit input: io.Reader, role: Role, edit game: Night, edit thief: Hermes) {
+  proved require not game.is_dawn()
+
+  // A herd that's under way or hidden can only wait, so the player isn't asked.
+  order = if role == :hermes and game.trail.stage() == :ready {
+    prompts.ask_order(edit input, game)
+  } else {
+    thief.choose_order(game.land, game.trail)
+  }
+
+  // allow(slow-guard): the order is checked again only ten times in a game.
+  game.pass_hour(order)
+  Console.print(
+    if role == :apollo { words.unseen_hour(game.notes) } else { words.latest_hour(game.trail) }
+  )
+}
+
+fn apollo_turn(edit input: io.Reader, role: Role, edit game: Night) {
+  proved require game.notes.may_look()
+
+  path = if role == :apollo {
+    prompts.ask_path(edit input, game.notes)
+  } else {
+    apollo.choose_path(game.notes)
+  }
+
+  clue = game.look(path)
+  Console.print("Apollo inspects {words.clue(clue)}.")
+  Console.print(words.suspicion(game.notes))
 }

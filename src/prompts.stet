@@ -4,7 +4,9 @@ import ./chart
 import ./command { Command }
 import ./guide
 import ./night { Night }
+import ./notebook { Notebook }
 import ./route { Order }
+import ./terrain { Footpath, Place, name }
 import ./words
 
 pub type Stopped = quit | input_ended
@@ -27,6 +29,37 @@ pub fn ask_order(edit input: io.Reader, game: Night) -> Order {
 
     reason = game.trail.refusal(game.land, order) else return order
     Console.print(words.refusal(reason))
+  }
+}
+
+pub fn ask_path(edit input: io.Reader, notes: Notebook) -> Footpath {
+  claim if succeeds { notes.land.paths.has(result) }
+
+  picture = chart.for_apollo(notes)
+  question = "Which path will you inspect? (look PLACE PLACE)"
+  Console.print(picture)
+  loop {
+    match ask(edit input, question, picture, guide.apollo_commands) {
+      :look(path) if notes.land.paths.has(path) => return path
+      :look(path) => Console.print("No path joins {name(path.low)} and {name(path.high)}.")
+      else => Console.print(guide.not_now)
+    }
+  }
+}
+
+pub fn ask_cave(edit input: io.Reader, notes: Notebook) -> Place {
+  claim if succeeds { notes.land.has_cave(result) }
+
+  picture = chart.for_apollo(notes)
+  question =
+    "Which cave will you search? (search {notes.land.caves.map(terrain.initial).join("/")})"
+  Console.print(picture)
+  loop {
+    match ask(edit input, question, picture, guide.apollo_commands) {
+      :search(place) if notes.land.has_cave(place) => return place
+      :search(place) => Console.print("{name(place)} is a pasture, and the herd is in a cave.")
+      else => Console.print(guide.not_now)
+    }
   }
 }
 

@@ -24,6 +24,12 @@ pub fn latest_hour(trail: Route) -> Text {
   "The herd shuffles on backward, and reaches {name(last.to)}."
 }
 
+// The same hour, as it seems to Apollo.
+pub fn unseen_hour(notes: Notebook) -> Text {
+  scene = if notes.may_look() { "Apollo lifts his torch" } else { "Apollo sleeps" }
+  "{scene}. By now the herd could have taken {route_count(notes.routes.size)}."
+}
+
 fn move(made: Move) -> Text {
   match made.gait {
     :forward => "Hermes walks the herd from {name(made.from)} to {name(made.to)}."
