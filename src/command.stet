@@ -2,6 +2,8 @@
 import ./route { Gait }
 import ./terrain { Footpath, Place, path_between }
 
+pub type Role = hermes | apollo | watch
+
 pub type Command =
   | drive(to: Place, gait: Gait)
   | hide
@@ -27,6 +29,12 @@ pub fn parse(line: [u8]) -> Command {
     ["quit"] => :quit
     else => fail Mistake.unknown_command
   }
+}
+
+pub fn parse_role(line: [u8]) -> Role? {
+  word = line.trim().lower_ascii()
+  if word.is_empty() { return none }
+  Role.all.first_where(role => role.name.starts_with(word))
 }
 
 // Any start of a name will do, since no two have the same initial.

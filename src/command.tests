@@ -13,6 +13,9 @@ expect parse("walk") fails :unknown_command
 expect parse("walk n o") fails :unknown_command
 expect parse("") fails :unknown_command
 
+expect parse_role(" Apollo ") == :apollo and parse_role("h") == :hermes
+expect parse_role("") is none and parse_role("zeus") is none
+
 test "every place can be named by its name or its initial" (to: Place) {
   expect parse("w {terrain.name(to)}") == :drive(to, :forward)
   expect parse("back {terrain.initial(to)}") == :drive(to, :backward)

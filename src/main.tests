@@ -83,3 +83,12 @@ test "Apollo's slips cost him neither a look nor his search" with scenarios {
     expect printed.ends_with("Apollo wins!\n")
   })
 }
+
+test "with no role, the player is asked for one" with scenarios {
+  with_game(() => {
+    printed = transcript("", ["zeus", "Apollo", "quit"])
+    expect printed.count("Which part will you play?") == 2
+    expect printed.contains("You are Apollo.")
+    expect not transcript("", ["quit"]).contains("== Hour")
+  })
+}

@@ -2,6 +2,7 @@
 import io
 import ./apollo
 import ./chart
+import ./command { Role }
 import ./dawn
 import ./guide
 import ./hermes { Hermes }
@@ -10,8 +11,6 @@ import ./prompts
 import ./route { last_hour }
 import ./terrain { Land }
 import ./words
-
-pub type Role = hermes | apollo | watch
 
 pub fn run(edit input: io.Reader, role: Role, land: Land, opponent: Hermes) {
   var game = Night(land), thief = copy opponent

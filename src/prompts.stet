@@ -1,7 +1,7 @@
 // Asks the player for a decision, until they give one that the rules allow.
 import io
 import ./chart
-import ./command { Command }
+import ./command { Command, Role }
 import ./guide
 import ./night { Night }
 import ./notebook { Notebook }
@@ -10,6 +10,15 @@ import ./terrain { Footpath, Place, name }
 import ./words
 
 pub type Stopped = quit | input_ended
+
+pub fn ask_role(edit input: io.Reader) -> Role {
+  loop {
+    Console.print("Which part will you play? (hermes, apollo, watch, quit)")
+    line = input.read_line() else fail Stopped.input_ended
+    if command.parse_role(line) is some(role) { return role }
+    if line.trim().equals_no_case_ascii("quit") { fail Stopped.quit }
+  }
+}
 
 pub fn ask_order(edit input: io.Reader, game: Night) -> Order {
   claim if succeeds { game.trail.refusal(game.land, result) is none }
