@@ -9,6 +9,7 @@ pub type Command =
   | hide
   | look(Footpath)
   | search(Place)
+  | routes(to: Place?)
   | map
   | help
   | quit
@@ -24,6 +25,8 @@ pub fn parse(line: [u8]) -> Command {
     ["hide"] => :hide
     ["look" | "l", a, b] => :look(path_between(place(a), place(b)))
     ["search" | "s", cave] => :search(place(cave))
+    ["routes" | "r"] => :routes(none)
+    ["routes" | "r", to] => :routes(place(to))
     ["map"] => :map
     ["help" | "?"] => :help
     ["quit"] => :quit

@@ -15,9 +15,10 @@ pub const rules = """
 
 pub const hermes_commands = """
   You are Hermes. A place's initial will do for its name.
-    walk PLACE   (or w) drive the herd forward, in one hour
-    back PLACE   (or b) drive it backward, in two
-    hide         stay in this cave until dawn
+    walk PLACE      (or w) drive the herd forward, in one hour
+    back PLACE      (or b) drive it backward, in two
+    hide            stay in this cave until dawn
+    routes [PLACE]  (or r) list the routes that Apollo thinks possible
     map, help, quit
   The map shows your trail, >> forward and ~> backward, and the herd as *.
   A percentage is the share of Apollo's possible routes that lead to a place.
@@ -27,6 +28,7 @@ pub const apollo_commands = """
   You are Apollo. A place's initial will do for its name.
     look PLACE PLACE   (or l) inspect the path between two neighbors
     search CAVE        (or s) at dawn, go in after the herd
+    routes [PLACE]     (or r) list the routes that the tracks still allow
     map, help, quit
   The map shows the prints that you've found as >>, and bare paths as x.
   A percentage is the share of the possible routes that lead to a place.

@@ -38,6 +38,7 @@ table Slip     | line: Str  | answer: Str {
   misspelled   | "w sparta" | "No place on the map has that name."
   blank        | ""         | "That isn't a command."
   map          | "map"      | "Meadow  >>>>>> Nettle"
+  routes       | "routes n" | "2 routes to Nettle:"
   help         | "help"     | "You are Hermes."
 }
 

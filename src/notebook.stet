@@ -48,6 +48,10 @@ pub fn Notebook.with_clue(self, clue: Clue) -> Notebook {
   Notebook { land: copy @land, hour: @hour, clues: copy @clues + [clue], routes }
 }
 
+pub fn Notebook.routes_to(self, place: Place) -> List<Route> {
+  @routes.filter(candidate => candidate.place() == place)
+}
+
 // For each place, the number of routes that lead there.
 pub fn Notebook.suspicions(self) -> [Int; place_count] {
   var counts = [0; place_count]

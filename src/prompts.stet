@@ -27,7 +27,7 @@ pub fn ask_order(edit input: io.Reader, game: Night) -> Order {
   question = words.choices(game.land, game.trail)
   Console.print(picture)
   loop {
-    order: Order = match ask(edit input, question, picture, guide.hermes_commands) {
+    order: Order = match ask(edit input, question, game.notes, picture, guide.hermes_commands) {
       :drive(to, gait) => :drive(to, gait)
       :hide => :wait
       else => {
@@ -48,7 +48,7 @@ pub fn ask_path(edit input: io.Reader, notes: Notebook) -> Footpath {
   question = "Which path will you inspect? (look PLACE PLACE)"
   Console.print(picture)
   loop {
-    match ask(edit input, question, picture, guide.apollo_commands) {
+    match ask(edit input, question, notes, picture, guide.apollo_commands) {
       :look(path) if notes.land.paths.has(path) => return path
       :look(path) => Console.print("No path joins {name(path.low)} and {name(path.high)}.")
       else => Console.print(guide.not_now)
@@ -64,7 +64,7 @@ pub fn ask_cave(edit input: io.Reader, notes: Notebook) -> Place {
     "Which cave will you search? (search {notes.land.caves.map(terrain.initial).join("/")})"
   Console.print(picture)
   loop {
-    match ask(edit input, question, picture, guide.apollo_commands) {
+    match ask(edit input, question, notes, picture, guide.apollo_commands) {
       :search(place) if notes.land.has_cave(place) => return place
       :search(place) => Console.print("{name(place)} is a pasture, and the herd is in a cave.")
       else => Console.print(guide.not_now)
@@ -73,7 +73,7 @@ pub fn ask_cave(edit input: io.Reader, notes: Notebook) -> Place {
 }
 
 // Deals with typing mistakes and the commands that every prompt has, and returns any other.
-fn ask(edit input: io.Reader, question: Str, picture: Str, help: Str) -> Command {
+fn ask(edit input: io.Reader, question: Str, notes: Notebook, picture: Str, help: Str) -> Command {
   loop {
     Console.print(question)
     line = input.read_line() else fail Stopped.input_ended
@@ -83,6 +83,7 @@ fn ask(edit input: io.Reader, question: Str, picture: Str, help: Str) -> Command
     }
 
     match typed {
+      :routes(to) => Console.print(words.routes(notes, to))
       :map => Console.print(picture)
       :help => Console.print(help)
       :quit => fail Stopped.quit

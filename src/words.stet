@@ -4,6 +4,8 @@ import ./route { Gait, Move, Refusal, Route }
 import ./terrain { Land, Place, initial, name }
 import ./tracks { Clue }
 
+const routes_listed = 12
+
 // A whole percentage that never rounds a chance away, or up to a certainty.
 pub fn share(count: Int, total: Int) -> Text {
   require 0 <= count <= total and total > 0
@@ -76,6 +78,39 @@ pub fn suspicion(notes: Notebook) -> Text {
     .first_items(3)
     .map(place => "{name(place)} {share(counts[place], notes.routes.size)}")
   "{route_count(notes.routes.size)} left. Most suspected: {leaders.join(", ")}."
+}
+
+// Lists the possible routes that lead to a place, or with no place, an example for each suspect.
+pub fn routes(notes: Notebook, to: Place?) -> Text {
+  var lines = List<Text>()
+  if to is some(place) {
+    leading = notes.routes_to(place)
+    if leading.is_empty() { return "No possible route leads to {name(place)}." }
+    lines.push("{route_count(leading.size)} to {name(place)}:")
+    for candidate in leading.first_items(routes_listed) { lines.push("  {spelled(candidate)}") }
+    if leading.size > routes_listed {
+      lines.push("  and {(leading.size - routes_listed).with_commas()} more")
+    }
+  } else {
+    for place in notes.suspects() {
+      leading = notes.routes_to(place)
+      examples = if leading.size == 1 { ":" } else { ", such as" }
+      lines.push("  {route_count(leading.size)} to {name(place)}{examples} {spelled(leading[0])}")
+    }
+  }
+
+  lines.push("(> is a stretch walked forward, and ~> one walked backward.)")
+  lines.join("\n")
+}
+
+fn spelled(candidate: Route) -> Text {
+  var text = initial(terrain.meadow)
+  for step in candidate.moves {
+    text.add(if step.gait == :forward { " > " } else { " ~> " })
+    text.add(initial(step.to))
+  }
+
+  text
 }
 
 pub fn verdict(trail: Route, searched: Place) -> Text {

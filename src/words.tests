@@ -1,4 +1,4 @@
-import ./fixtures { at, back, between, route_of, walk }
+import ./fixtures { at, back, between, night_after, route_of, walk }
 
 expect share(0, 7) == "0%" and share(7, 7) == "100%"
 expect share(1, 3) == "33%" and share(2, 3) == "67%"
@@ -33,4 +33,21 @@ test "a clue says in which hours its prints may have been made" {
     == "Nettle-Olive: cool prints pointing to Nettle, from hours 3 to 5"
   expect clue_text(6, :prints(at('N'), :stale))
     == "Nettle-Olive: stale prints pointing to Nettle, from hour 1"
+}
+
+test "the possible routes are listed for one place, or by example for all" {
+  notes = night_after([walk('N'), walk('O')]).notes
+  expect routes(notes, at('O')).lines()[..3]
+    == ["2 routes to Olive:", "  M > N > O", "  M > N ~> O"]
+  expect routes(notes, at('A')) == "No possible route leads to Alder."
+
+  summary = routes(notes, none).lines()
+  expect summary[0] == "  4 routes to Ivy, such as M > H > I"
+  expect summary.has("  1 route to Nettle: M ~> N")
+}
+
+test "a long list of routes is cut short, and says how many it left out" {
+  notes = night_after([walk('N'), walk('O'), :wait, :wait, :wait]).notes
+  lines = routes(notes, at('O')).lines()
+  expect lines[13] == "  and {notes.suspicions()[at('O')] - 12} more"
 }
