@@ -65,7 +65,7 @@ const six_looks: [Str; 6] = ["l m n", "l o t", "l t y", "l x y", "l s x", "l s t
 test "Apollo wins by searching the right cave, and loses otherwise" with scenarios {
   with_game(() => {
     won = transcript("apollo", six_looks[..] + ["search sage"])
-    expect won.contains("Meadow-Nettle: cool prints pointing to Meadow, from hours 1 to 3.\n")
+    expect won.contains("Meadow-Nettle: cool prints pointing to Meadow (hours 1-3).\n")
     expect won.ends_with("Apollo searches Sage Cave, and finds his cattle. Apollo wins!\n")
     expect transcript("apollo", six_looks[..] + ["search olive"])
       .ends_with("The cattle are in Sage Cave. Hermes wins!\n")

@@ -68,8 +68,8 @@ pub fn clue(found: Clue) -> Text {
   :prints(toward, age) = found.finding else return "{path}: no prints by hour {found.hour}"
   earliest = max(found.hour - age.most, 1)
   latest = found.hour - age.least
-  hours = if earliest == latest { "hour {latest}" } else { "hours {earliest} to {latest}" }
-  "{path}: {age} prints pointing to {name(toward)}, from {hours}"
+  hours = if earliest == latest { "hour {latest}" } else { "hours {earliest}-{latest}" }
+  "{path}: {age} prints pointing to {name(toward)} ({hours})"
 }
 
 pub fn suspicion(notes: Notebook) -> Text {

@@ -28,11 +28,11 @@ fn clue_text(hour: route.Hour, finding: tracks.Finding) -> Text {
 test "a clue says in which hours its prints may have been made" {
   expect clue_text(7, :bare) == "Nettle-Olive: no prints by hour 7"
   expect clue_text(7, :prints(at('O'), :fresh))
-    == "Nettle-Olive: fresh prints pointing to Olive, from hours 6 to 7"
+    == "Nettle-Olive: fresh prints pointing to Olive (hours 6-7)"
   expect clue_text(7, :prints(at('N'), :cool))
-    == "Nettle-Olive: cool prints pointing to Nettle, from hours 3 to 5"
+    == "Nettle-Olive: cool prints pointing to Nettle (hours 3-5)"
   expect clue_text(6, :prints(at('N'), :stale))
-    == "Nettle-Olive: stale prints pointing to Nettle, from hour 1"
+    == "Nettle-Olive: stale prints pointing to Nettle (hour 1)"
 }
 
 test "the possible routes are listed for one place, or by example for all" {

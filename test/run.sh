@@ -1,8 +1,41 @@
 #!/bin/sh
-# Runs the built program, $PROGRAM, in an empty folder.
+# Plays the built program, $PROGRAM, in an empty folder.
 set -eu
 
-"$PROGRAM" watch --seed 7 > first
-"$PROGRAM" watch --seed 7 > second
-cmp first second
-grep -q 'wins!' first
+fail() {
+  echo "$1"
+  exit 1
+}
+
+# The same seed gives the same game, and a seed that was chosen at random can be played again.
+"$PROGRAM" watch > first
+seed=$(sed -n '1s/.*(seed \([0-9]*\))$/\1/p' first)
+"$PROGRAM" watch --seed "$seed" > second
+cmp first second || fail "seed $seed gave two different games"
+
+# Every game reaches dawn, and fits an 80-column terminal.
+for seed in $(seq 1 40) 0 18446744073709551615; do
+  "$PROGRAM" watch --seed "$seed" > game
+  tail -n 1 game | grep -q 'wins!$' || fail "seed $seed had no winner"
+  if grep '.\{81\}' game; then fail "seed $seed printed a line that's too wide"; fi
+done
+
+# Looking only at a far corner leaves Apollo with about as many routes as there can be.
+{ yes 'look a b' | head -n 6; printf 'routes\nroutes sage\nsearch sage\n'; } \
+  | "$PROGRAM" apollo --seed 7 > game
+grep -q 'one of the [0-9]*,[0-9]* routes' game || fail "expected thousands of routes"
+if grep '.\{81\}' game; then fail "a list of routes was too wide"; fi
+
+# A huge line and bytes that aren't text are only mistakes.
+{ head -c 20000000 /dev/zero; printf '\n\377\376\nwalk n\r\nwalk o\nhide'; } \
+  | "$PROGRAM" hermes --seed 7 > game
+[ "$(grep -c "That isn't a command" game)" = 2 ] || fail "expected two mistakes"
+grep -q 'THE TRUE TRAIL' game || fail "the game didn't reach dawn"
+
+# A question arrives before its answer is sent, even through a pipe.
+mkfifo answers questions
+timeout 30 "$PROGRAM" hermes --seed 7 < answers > questions &
+exec 3> answers 4< questions
+grep -q 'Your move?' <&4 || fail "the first question didn't arrive"
+echo quit >&3
+wait $!
