@@ -22,6 +22,12 @@ pub type Night {
   // No path has two sets of tracks, so none can hide another, and only one move can match it.
   claim every i in 0..@ground.size, j in 0..i { @ground[i].path() != @ground[j].path() }
 
+  // The herd keeps to the map's paths, and Hermes pays for a last backward stretch before dawn.
+  claim every move in @trail.moves { @land.paths.has(move.path()) }
+  claim every move in @trail.moves {
+    if move.gait == :backward { move.hour < last_hour }
+  }
+
   // Hermes always has a way to a cave, and at dawn the herd is in one.
   claim @trail.can_hide_by_dawn(@land)
   claim if @trail.hour == last_hour { @land.caves.has(@trail.place()) }

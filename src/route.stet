@@ -70,6 +70,10 @@ pub fn Route.after(self, order: Order) -> Route {
   require @hour < last_hour
   require order is :wait or @stage() == :ready
   claim result.hour == @hour + 1
+  claim result.moves == match order {
+    :drive(to, gait) => @moves + [Move { from: @place(), to, gait, hour: result.hour }]
+    :wait => @moves
+  }
 
   hour = @hour + 1
   var moves = copy @moves
