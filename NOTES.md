@@ -14,3 +14,15 @@ SPEC.md is a short brief, so these were decided here.
 5. The ground never lies to Apollo about what's on it, and he keeps no route that contradicts what he found.
 6. Hermes is never left without a move, and at dawn the herd is in a cave.
 7. The same seed and the same commands give the same game.
+
+## Other rules
+- A map is 5 by 5, with the Meadow in the middle and 35 of the 40 possible paths. Every place can be reached, none is a dead end, and no cave is next to the Meadow or another cave.
+- A move that would leave the herd in the open at dawn is refused, so Apollo doesn't consider such routes either.
+- In each hour Hermes moves first. A stretch's prints can be found from the hour in which it begins, and a herd that's halfway along counts as being where it's heading.
+- Apollo may inspect a path again. It may have been crossed since, or its prints may have aged enough to date them better.
+- A percentage counts every possible route equally. It isn't a forecast of what a clever Hermes would do.
+- A player who is Hermes sees where Apollo looks, and what he suspects.
+- The computer's Hermes moves at random, by the seed, and doesn't hide before hour 8 unless he must. So a seed gives the same trail each time that you play Apollo on it.
+- The computer's Apollo searches the cave that the most routes lead to. A tie goes to the first in the alphabet.
+- A mistyped or refused command costs no time.
+- The exit code is 0 for a finished game, whoever wins, and for `quit`. It's 1 if the input ends first, and 2 for a wrong argument or unreadable input.
