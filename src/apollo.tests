@@ -1,17 +1,5 @@
-import ./fixtures { at, back, between, night_after, walk }
-import ./hermes { Hermes }
-import ./night { Night }
+import ./fixtures { at, back, between, night_after, play_out, walk }
 import ./route { Order }
-
-fn play_out(seed: Int) -> Night {
-  var game = Night(terrain.generate(u64(seed))), thief = Hermes(u64(seed))
-  while not game.is_dawn() {
-    game.pass_hour(thief.choose_order(game.land, game.trail))
-    if game.notes.may_look() { _ = game.look(choose_path(game.notes)) }
-  }
-
-  game
-}
 
 test "two different trails get the same looks until one shows a difference" {
   var north = night_after([walk('H'), walk('C'), walk('B'), walk('A')])

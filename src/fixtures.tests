@@ -1,4 +1,6 @@
 // Helpers that the tests share.
+import ./apollo
+import ./hermes { Hermes }
 import ./night { Night }
 import ./route { Order, Route }
 import ./terrain { Footpath, Land, Place, path_between }
@@ -35,5 +37,16 @@ pub fn route_of(orders: [Order]) -> Route {
 pub fn night_after(orders: [Order]) -> Night {
   var game = Night(sample_land())
   for order in orders { game.pass_hour(order) }
+  game
+}
+
+// A night between the computer's players, with nothing printed.
+pub fn play_out(seed: Int) -> Night {
+  var game = Night(terrain.generate(u64(seed))), thief = Hermes(u64(seed))
+  while not game.is_dawn() {
+    game.pass_hour(thief.choose_order(game.land, game.trail))
+    if game.notes.may_look() { _ = game.look(apollo.choose_path(game.notes)) }
+  }
+
   game
 }

@@ -2,11 +2,18 @@
 import cli
 import io
 import ./command { Role }
+import ./dawn
 import ./guide
 import ./hermes { Hermes }
+import ./night { Night }
 import ./play
 import ./prompts { Stopped }
 import ./terrain
+
+// A night is played and reported only by play.run, so its claims cover every game.
+claim never uses Night.look except [play.run]
+claim never uses Night.pass_hour except [play.run]
+claim never uses dawn.report except [play.run]
 
 // A hidden pursuit, in which Hermes can make hoofprints point the wrong way.
 data Options {

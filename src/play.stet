@@ -13,6 +13,19 @@ import ./terrain { Land }
 import ./words
 
 pub fn run(edit input: io.Reader, role: Role, land: Land, opponent: Hermes) {
+  // The computer's Apollo chooses each look, and his search, from his notebook alone.
+  claim before Night.look(game, path) {
+    role == :apollo or last apollo.choose_path(game.notes) returned path
+  }
+
+  claim before dawn.report(game, searched) {
+    role == :apollo or last apollo.choose_cave(game.notes) returned searched
+  }
+
+  // He takes every look that he's due, so that not even the hour of one depends on the trail.
+  claim before Night.pass_hour(game, _) { not game.notes.may_look() }
+  claim before dawn.report(game, _) { game.is_dawn() and not game.notes.may_look() }
+
   var game = Night(land), thief = copy opponent
   Console.print(match role {
     :hermes => guide.hermes_commands
@@ -21,6 +34,8 @@ pub fn run(edit input: io.Reader, role: Role, land: Land, opponent: Hermes) {
   })
 
   while not game.is_dawn() {
+    invariant not game.notes.may_look()
+
     Console.print("\n== Hour {game.trail.hour + 1} of {last_hour} ==")
     hermes_turn(edit input, role, edit game, edit thief)
     if game.notes.may_look() { apollo_turn(edit input, role, edit game) }
@@ -55,6 +70,7 @@ fn hermes_turn(edit input: io.Reader, role: Role, edit game: Night, edit thief: 
 
 fn apollo_turn(edit input: io.Reader, role: Role, edit game: Night) {
   proved require game.notes.may_look()
+  claim if succeeds { not game.notes.may_look() }
 
   path = if role == :apollo {
     prompts.ask_path(edit input, game.notes)
