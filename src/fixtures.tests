@@ -50,3 +50,11 @@ pub fn play_out(seed: Int) -> Night {
 
   game
 }
+
+// The whole trail that the computer's Hermes takes on the seed's map.
+pub fn trail_for(seed: u64) -> Route {
+  land = terrain.generate(seed)
+  var thief = Hermes(seed), trail = Route.at_dusk()
+  while trail.hour < route.last_hour { trail = trail.after(thief.choose_order(land, trail)) }
+  trail
+}

@@ -34,6 +34,8 @@ pub const apollo_commands = """
   A percentage is the share of the possible routes that lead to a place.
   """
 
+pub const dawn_heading = "\n== Dawn =="
+
 pub const not_now = "You can't do that now. Type help for the commands."
 
 pub table correction(mistake: Mistake) -> Str {

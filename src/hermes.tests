@@ -1,9 +1,4 @@
-fn trail_for(seed: u64) -> Route {
-  land = terrain.generate(seed)
-  var thief = Hermes(seed), trail = Route.at_dusk()
-  while trail.hour < route.last_hour { trail = trail.after(thief.choose_order(land, trail)) }
-  trail
-}
+import ./fixtures { trail_for }
 
 test "a seed always gives the same trail" (seed: u64) { expect trail_for(seed) == trail_for(seed) }
 

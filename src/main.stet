@@ -10,10 +10,11 @@ import ./play
 import ./prompts { Stopped }
 import ./terrain
 
-// A night is played and reported only by play.run, so its claims cover every game.
-claim never uses Night.look except [play.run]
-claim never uses Night.pass_hour except [play.run]
-claim never uses dawn.report except [play.run]
+// A night is played and reported only by these parts of play.run, so their claims cover every game.
+claim never uses Hermes.choose_order except [play.hermes_turn]
+claim never uses Night.look except [play.apollo_turn]
+claim never uses Night.pass_hour except [play.hermes_turn]
+claim never uses dawn.report except [play.end_night]
 
 // A hidden pursuit, in which Hermes can make hoofprints point the wrong way.
 data Options {

@@ -8,11 +8,12 @@ import ./guide
 import ./hermes { Hermes }
 import ./night { Night }
 import ./prompts
-import ./route { last_hour }
 import ./terrain { Land }
 import ./words
 
-pub fn run(edit input: io.Reader, role: Role, land: Land, opponent: Hermes) {
+// With no clock, settings or random numbers, a game depends only on its arguments and what's typed.
+pub fn run(edit input: io.Reader, role: Role, land: Land, opponent: Hermes)
+    uses Console, Stdin, files.read {
   // The computer's Apollo chooses each look, and his search, from his notebook alone.
   claim before Night.look(game, path) {
     role == :apollo or last apollo.choose_path(game.notes) returned path
@@ -26,33 +27,60 @@ pub fn run(edit input: io.Reader, role: Role, land: Land, opponent: Hermes) {
   claim before Night.pass_hour(game, _) { not game.notes.may_look() }
   claim before dawn.report(game, _) { game.is_dawn() and not game.notes.may_look() }
 
+  // A player who is Apollo is shown nothing secret. Only these four print: the first has no night
+  // to see, and each of the others claims all that it shows him.
+  claim never uses Console except [introduce, hermes_turn, apollo_turn, end_night]
+  claim never uses Console.line
+  claim never uses Stdin except [prompts.ask_order, prompts.ask_path, prompts.ask_cave]
+
+  // Nor can the trail decide which of them is called, or for which role.
+  claim before introduce(played, _) { played == role and Night.new never called }
+  claim before hermes_turn(_, played, game, _) {
+    played == role and game.trail.hour == hermes_turn.calls.size
+  }
+
+  claim before apollo_turn(_, played, _) { played == role }
+  claim before end_night(_, played, _) { played == role }
+  claim if succeeds { end_night.calls.size == 1 }
+  claim fails == (hermes_turn failed _ or apollo_turn failed _ or end_night failed _)
+
+  introduce(role, land)
   var game = Night(land), thief = copy opponent
+  while not game.is_dawn() {
+    invariant not game.notes.may_look() and game.trail.hour == hermes_turn.calls.size
+
+    hermes_turn(edit input, role, edit game, edit thief)
+    if game.notes.may_look() { apollo_turn(edit input, role, edit game) }
+  }
+
+  end_night(edit input, role, game)
+}
+
+// These texts were printed, in this order, and nothing else was.
+spec fn has_printed(texts: [Text]) -> Bool {
+  Console.print.calls.size == texts.size
+    and every i, text in texts { Console.print.calls[i].args.t == text }
+}
+
+fn introduce(role: Role, land: Land) {
   Console.print(match role {
     :hermes => guide.hermes_commands
     :apollo => guide.apollo_commands
     :watch => chart.draw(land, :wide).join("\n")
   })
-
-  while not game.is_dawn() {
-    invariant not game.notes.may_look()
-
-    Console.print("\n== Hour {game.trail.hour + 1} of {last_hour} ==")
-    hermes_turn(edit input, role, edit game, edit thief)
-    if game.notes.may_look() { apollo_turn(edit input, role, edit game) }
-  }
-
-  Console.print("\n== Dawn ==")
-  searched = if role == :apollo {
-    prompts.ask_cave(edit input, game.notes)
-  } else {
-    apollo.choose_cave(game.notes)
-  }
-
-  Console.print(dawn.report(game, searched))
 }
 
 fn hermes_turn(edit input: io.Reader, role: Role, edit game: Night, edit thief: Hermes) {
   proved require not game.is_dawn()
+  claim if succeeds { game.trail.hour == (old game).trail.hour + 1 }
+  claim if succeeds { game.notes == (old game).notes.an_hour_later() }
+
+  // A player who is Apollo is told only what his notebook says.
+  claim if role == :apollo {
+    succeeds and has_printed([words.next_hour((old game).notes), words.unseen_hour(game.notes)])
+  }
+
+  Console.print(words.next_hour(game.notes))
 
   // A herd that's under way or hidden can only wait, so the player isn't asked.
   order = if role == :hermes and game.trail.stage() == :ready {
@@ -70,7 +98,22 @@ fn hermes_turn(edit input: io.Reader, role: Role, edit game: Night, edit thief: 
 
 fn apollo_turn(edit input: io.Reader, role: Role, edit game: Night) {
   proved require game.notes.may_look()
-  claim if succeeds { not game.notes.may_look() }
+  claim if succeeds { not game.notes.may_look() and game.trail == (old game).trail }
+
+  // A player who is Apollo is asked once, by a prompt that has only his notebook. Then he's told
+  // what's on the path that he chose, and what his notebook makes of it.
+  claim if role == :apollo { prompts.ask_path.calls.size == 1 }
+  claim before prompts.ask_path(_, notes) {
+    notes == (old game).notes and Console.print never called
+  }
+
+  claim after prompts.ask_path failed _ { fails and Console.print never called }
+  claim after prompts.ask_path returned path {
+    succeeds
+      and last Night.look(_, path) returned clue
+      and game.notes == (old game).notes.with_clue(clue)
+      and has_printed([words.inspection(clue), words.suspicion(game.notes)])
+  }
 
   path = if role == :apollo {
     prompts.ask_path(edit input, game.notes)
@@ -79,6 +122,29 @@ fn apollo_turn(edit input: io.Reader, role: Role, edit game: Night) {
   }
 
   clue = game.look(path)
-  Console.print("Apollo inspects {words.clue(clue)}.")
+  Console.print(words.inspection(clue))
   Console.print(words.suspicion(game.notes))
+}
+
+fn end_night(edit input: io.Reader, role: Role, game: Night) {
+  // A player who is Apollo sees the report only once he has chosen a cave, and it's that cave which
+  // is searched.
+  claim if role == :apollo { prompts.ask_cave.calls.size == 1 }
+  claim before prompts.ask_cave(_, notes) {
+    notes == game.notes and has_printed([guide.dawn_heading])
+  }
+
+  claim after prompts.ask_cave failed _ { fails and Console.print never called }
+  claim after prompts.ask_cave returned searched {
+    succeeds and last dawn.report(game, searched) returned report and has_printed([report])
+  }
+
+  Console.print(guide.dawn_heading)
+  searched = if role == :apollo {
+    prompts.ask_cave(edit input, game.notes)
+  } else {
+    apollo.choose_cave(game.notes)
+  }
+
+  Console.print(dawn.report(game, searched))
 }

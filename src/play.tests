@@ -1,6 +1,10 @@
 import system { FakeStdin }
 import server/scenarios { run_command }
 import ./fixtures { sample_land }
+import ./notebook { Notebook }
+import ./route
+import ./terrain { Footpath, name }
+import ./tracks { Clue }
 
 type Screen { printed: List<Text> = [] }
 
@@ -22,9 +26,8 @@ fn printed_by_run(role: Role, seed: u64, typed: [Text]) -> List<Text> {
 
 // What a player would type to take the herd along this trail.
 fn commands_for(trail: route.Route) -> List<Text> {
-  drives: List<Text> = trail.moves.map(
-    move => "{if move.gait == :forward { "walk" } else { "back" }} {terrain.name(move.to)}"
-  )
+  drives: List<Text> =
+    trail.moves.map(move => "{if move.gait == :forward { "walk" } else { "back" }} {name(move.to)}")
   drives + ["hide"]
 }
 
@@ -70,4 +73,89 @@ test "until dawn, trails that give Apollo the same clues show him the same text"
     // Many different trails were compared.
     expect reports.size >= nights.size + 8
   })
+}
+
+// All that Apollo should be shown before the report. There's no herd here to give away.
+fn printed_from_clues(land: Land, clues: [Clue], typed: [Text]) -> List<Text> {
+  var screen = Screen {}, notes = Notebook(land)
+  with Console = edit screen, Stdin = FakeStdin.new(typed.join("\n")) {
+    var input = io.stdin()
+    introduce(:apollo, land)
+    for hour in 1..=10 {
+      Console.print("\n== Hour {hour} of 10 ==")
+      notes = notes.an_hour_later()
+      Console.print(words.unseen_hour(notes))
+
+      clue = clues.first_where(each => each.hour == hour) else continue
+      expect prompts.ask_path(edit input, notes) == clue.path
+      notes = notes.with_clue(clue)
+      Console.print("Apollo inspects {words.clue(clue)}.")
+      Console.print(words.suspicion(notes))
+    }
+
+    Console.print("\n== Dawn ==")
+    _ = prompts.ask_cave(edit input, notes)
+  }
+
+  screen.printed
+}
+
+// Where a look falls. A leak is likeliest when the player's guess is right.
+type Aim = first_stretch | latest_stretch | last_stretch | beside_the_herd | far_off
+
+fn aimed(aim: Aim, game: Night, whole_trail: route.Route) -> Footpath {
+  here = game.trail.place()
+  untrodden = game.land.paths.filter(path => not game.trail.has_trodden(path))
+  path: Footpath? = match aim {
+    :first_stretch => game.trail.moves.first()?.path()
+    :latest_stretch => game.trail.moves.last()?.path()
+    :last_stretch => whole_trail.moves.last()?.path()
+    :beside_the_herd => untrodden.max_by(each => each.low == here or each.high == here)
+    :far_off => untrodden.min_by(each => each.low == here or each.high == here)
+  }
+
+  path else panic("there's no such path")
+}
+
+// Every command that leaves Apollo at the same prompt, aimed at the herd where it takes a place.
+fn idle_commands(game: Night) -> List<Text> {
+  here = name(game.trail.place())
+  ["routes", "routes {here}", "map", "help", "look {here} {here}", "walk {here}", "hide", "moo"]
+}
+
+// Plays Apollo with these looks, and returns the night as it really was.
+fn expect_nothing_secret_shown(seed: u64, aims: [Aim; 6]) -> Night {
+  var game = Night(terrain.generate(seed)), thief = Hermes(seed), typed = List<Text>()
+  whole_trail = fixtures.trail_for(seed)
+  for hour in 1..=10 {
+    game.pass_hour(thief.choose_order(game.land, game.trail))
+    if hour < 5 { continue }
+
+    path = aimed(aims[hour - 5], game, whole_trail)
+    typed += idle_commands(game)
+    typed.extend(["search {name(game.trail.place())}", "look {name(path.low)} {name(path.high)}"])
+    _ = game.look(path)
+  }
+
+  searched = game.land.caves[Int(seed % 8)]
+  typed += idle_commands(game)
+  typed.extend(["search meadow", "search {name(searched)}"])
+  expect printed_by_run(:apollo, seed, typed)
+    == printed_from_clues(game.land, game.notes.clues, typed) + [dawn.report(game, searched)]
+  game
+}
+
+test "whatever Apollo types, all that he's shown before the report follows from his clues" {
+  set_time_limit(120s)
+  aim = each(Aim.all)
+  nights = List.filled_by(4, seed => expect_nothing_secret_shown(u64(seed), [aim; 6]))
+
+  // Some herds were hidden by dawn, and some had only just arrived.
+  expect nights.any(game => game.trail.stage() == :hidden)
+  expect nights.any(game => game.trail.stage() == :ready)
+}
+
+test "the same holds on any map, with any mix of looks" (seed: u64, aims: [Aim; 6]) {
+  set_time_limit(120s)
+  _ = expect_nothing_secret_shown(seed, aims)
 }

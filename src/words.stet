@@ -1,6 +1,6 @@
 // Puts moves, clues and suspicions into words.
 import ./notebook { Notebook }
-import ./route { Gait, Move, Refusal, Route }
+import ./route { Gait, Move, Refusal, Route, last_hour }
 import ./terrain { Land, Place, initial, name }
 import ./tracks { Clue }
 
@@ -17,6 +17,8 @@ pub fn share(count: Int, total: Int) -> Text {
 }
 
 pub fn route_count(count: Int) -> Text { count.with_noun("route", "routes") }
+
+pub fn next_hour(notes: Notebook) -> Text { "\n== Hour {notes.hour + 1} of {last_hour} ==" }
 
 // What Hermes did with the route's latest hour.
 pub fn latest_hour(trail: Route) -> Text {
@@ -71,6 +73,8 @@ pub fn clue(found: Clue) -> Text {
   hours = if earliest == latest { "hour {latest}" } else { "hours {earliest}-{latest}" }
   "{path}: {age} prints pointing to {name(toward)} ({hours})"
 }
+
+pub fn inspection(found: Clue) -> Text { "Apollo inspects {clue(found)}." }
 
 pub fn suspicion(notes: Notebook) -> Text {
   counts = notes.suspicions()
