@@ -52,6 +52,10 @@ pub fn Route.has_trodden(self, path: Footpath) -> Bool { @moves.any(move => move
 
 // Returns why Hermes can't spend the next hour on this order, or none if he can.
 pub fn Route.refusal(self, land: Land, order: Order) -> Refusal? {
+  // Other claims call this and can_hide_by_dawn, and would say nothing where either didn't return.
+  claim terminates
+  claim never panics except ["deep recursion"]
+
   if @obstacle(land, order) is some(reason) { return reason }
   if @after(order).can_hide_by_dawn(land) { none } else { :no_cave_by_dawn }
 }
@@ -105,6 +109,8 @@ pub fn Route.is_in_cave(self, land: Land) -> Bool {
 
 pub fn Route.can_hide_by_dawn(self, land: Land) -> Bool {
   decreases last_hour - @hour
+  claim terminates
+  claim never panics except ["deep recursion"]
   claim if @hour == last_hour { result == @is_in_cave(land) }
   claim if @hour < last_hour and result {
     any order: Order { @refusal(land, order) is none }
