@@ -48,7 +48,7 @@ For every map and every way of playing:
 - The trail starts at the Meadow, keeps to the paths and has no gaps. A backward stretch takes two hours, and a forward one takes one.
 - Hermes is never left without a move, and at dawn the herd is in a cave. That a cave can be reached at the start is checked as each game begins.
 
-Three claims assume that `Route.refusal` and `Route.can_hide_by_dawn` return, as `stet prove` says. Both are proved to end, and not to panic unless the stack runs out. That leaves the assumption that there's enough stack and memory for their search, which looks at most ten hours ahead.
+A few claims assume that `Route.refusal` and `Route.can_hide_by_dawn` return, as `stet prove` says. Both are proved to end, and not to panic unless the stack runs out. That leaves the assumption that there's enough stack and memory for their search, which looks at most ten hours ahead.
 
 ## What's only tested
 - That Apollo keeps no impossible route and counts none twice. It's proved that each of his routes passes the game's own test against every clue, and the whole list is compared, hour by hour, with a separate model of the rules.

@@ -28,6 +28,9 @@ pub type Night {
     if move.gait == :backward { move.hour < last_hour }
   }
 
+  // He never gets more walking out of the night than it has hours.
+  claim @trail.hours_spent() <= 10
+
   // Hermes always has a way to a cave, and at dawn the herd is in one.
   claim @trail.can_hide_by_dawn(@land)
   claim if @trail.hour == last_hour { @land.caves.has(@trail.place()) }

@@ -13,7 +13,11 @@ pub table Gait | hours: Int {
 // One stretch of a route. Its hour is the one in which it began.
 pub data Move { from: Place, to: Place, gait: Gait, hour: Hour }
 
-pub fn Move.path(self) -> Footpath { path_between(@from, @to) }
+pub fn Move.path(self) -> Footpath {
+  claim result.joins(@from, @to)
+
+  path_between(@from, @to)
+}
 
 pub fn Move.arrival_hour(self) -> Int { @hour + @gait.hours - 1 }
 
@@ -37,13 +41,26 @@ pub type Route { pub readonly hour: Hour, pub readonly moves: List<Move> }
   }
 
   claim every move in @moves { 1 <= move.hour <= @hour }
+  claim if @moves.last() is some(move) { move.arrival_hour() == @hours_spent() }
+
+// What all the stretches cost, including one that's under way.
+pub spec fn Route.hours_spent(self) -> Int {
+  @moves.sum(move => if move.gait == :backward { 2 } else { 1 })
+}
 
 pub fn Route.at_dusk() -> Route { Route { hour: 0, moves: [] } }
 
 // Where the herd is, or where it's heading while it's under way.
-pub fn Route.place(self) -> Place { @moves.last()?.to else meadow }
+pub fn Route.place(self) -> Place {
+  claim result == if @moves.is_empty() { meadow } else { @moves[@moves.size - 1].to }
+
+  @moves.last()?.to else meadow
+}
 
 pub fn Route.stage(self) -> Stage {
+  claim (result == :under_way) == (@hours_spent() > @hour)
+  claim (result == :ready) == (@hours_spent() == @hour)
+
   arrival_hour = if @moves.last() is some(move) { move.arrival_hour() } else { 0 }
   if @hour < arrival_hour { :under_way } else if @hour == arrival_hour { :ready } else { :hidden }
 }
@@ -58,6 +75,30 @@ pub fn Route.refusal(self, land: Land, order: Order) -> Refusal? {
 
   if @obstacle(land, order) is some(reason) { return reason }
   if @after(order).can_hide_by_dawn(land) { none } else { :no_cave_by_dawn }
+}
+
+// The rules for one hour, as the player is told them.
+pub spec fn Route.may_begin(self, land: Land, order: Order) -> Bool {
+  @hour < 10 and match order {
+    :wait => @hours_spent() > @hour or land.caves.has(@place())
+    :drive(to, _) => @hours_spent() == @hour and any path in land.paths {
+      path.joins(@place(), to) and every move in @moves { not path.joins(move.from, move.to) }
+    }
+  }
+}
+
+// An order is allowed just when it keeps those rules and leaves a way to a cave. If any more were
+// refused, Apollo would overlook a route that the tracks allow.
+pub proof fn refusals_follow_the_rules(trail: Route, land: Land, order: Order) {
+  claim if trail.refusal(land, order) returns reason {
+    (reason is none) == (trail.may_begin(land, order) and trail.after(order).can_hide_by_dawn(land))
+  }
+
+  // The search for a cave misses no way.
+  claim if trail.refusal(land, order) returns none
+      and trail.can_hide_by_dawn(land) returns can_hide {
+    can_hide
+  }
 }
 
 pub fn Route.legal_orders(self, land: Land) -> List<Order> {

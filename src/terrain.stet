@@ -30,6 +30,10 @@ pub fn initial(place: Place) -> Text { names[place].first_bytes(1) }
 // A path has no direction, so its ends are kept in order.
 pub data Footpath { low: Place, high: Place } where low <= high
 
+pub spec fn Footpath.joins(self, a: Place, b: Place) -> Bool {
+  (@low == a and @high == b) or (@low == b and @high == a)
+}
+
 pub fn path_between(a: Place, b: Place) -> Footpath { Footpath { low: min(a, b), high: max(a, b) } }
 
 pub data Land { paths: List<Footpath>, caves: List<Place> }
