@@ -20,10 +20,16 @@ pub type Notebook {
   claim every candidate in @routes, clue in @clues { clue.allows(candidate) }
 
 pub fn Notebook.new(land: Land) -> Notebook {
+  claim result.land == land and result.hour == 0 and result.clues.is_empty()
+  claim result.routes.size == 1 and result.routes[0].moves.is_empty()
+
   Notebook { land, hour: 0, clues: [], routes: [Route.at_dusk()] }
 }
 
 pub fn Notebook.may_look(self) -> Bool {
+  // He gets one look an hour, from the fifth.
+  claim result == (@hour >= 5 and not any clue in @clues { clue.hour == @hour })
+
   @hour >= first_look_hour and @clues.all(clue => clue.hour < @hour)
 }
 
@@ -35,6 +41,11 @@ pub fn Notebook.an_hour_later(self) -> Notebook {
     if candidate.refusal(@land, order) is none { result.routes.has(candidate.after(order)) }
   }
 
+  // Nor does he imagine anything that Hermes couldn't have done.
+  claim every next in result.routes {
+    any candidate in @routes { next.continues(candidate, @land) }
+  }
+
   routes = @routes.flat_map(candidate => candidate.continuations(@land))
   Notebook { land: copy @land, hour: @hour + 1, clues: copy @clues, routes }
 }
@@ -43,6 +54,7 @@ pub fn Notebook.with_clue(self, clue: Clue) -> Notebook {
   require clue.hour == @hour
   claim result.land == @land and result.hour == @hour and result.clues == @clues + [clue]
   claim every candidate in @routes { result.routes.has(candidate) == clue.allows(candidate) }
+  claim every kept in result.routes { @routes.has(kept) }
 
   routes = @routes.filter(candidate => clue.allows(candidate))
   Notebook { land: copy @land, hour: @hour, clues: copy @clues + [clue], routes }

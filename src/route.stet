@@ -133,6 +133,7 @@ pub fn Route.continuations(self, land: Land) -> List<Route> {
   }
 
   claim every next in result { next.follows(self) }
+  claim every next in result { next.continues(self, land) }
 
   @legal_orders(land).map(order => @after(order))
 }
@@ -142,6 +143,13 @@ pub spec fn Route.follows(self, earlier: Route) -> Bool {
   @hour == earlier.hour + 1
     and (every move in earlier.moves { @moves.has(move) })
     and (every move in @moves { earlier.moves.has(move) or move.hour == @hour })
+}
+
+// It's what `earlier` becomes by one order that the rules allow.
+pub spec fn Route.continues(self, earlier: Route, land: Land) -> Bool {
+  any order: Order {
+    earlier.refusal(land, order) is none and self == earlier.after(order)
+  }
 }
 
 pub fn Route.is_in_cave(self, land: Land) -> Bool {

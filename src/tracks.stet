@@ -5,7 +5,11 @@ import ./terrain { Footpath, Place, path_between }
 // The tracks on one path. They point from heel to toe, whichever way the herd went.
 pub data Hoofprint { heel: Place, toe: Place, hour: Hour }
 
-pub fn Hoofprint.path(self) -> Footpath { path_between(@heel, @toe) }
+pub fn Hoofprint.path(self) -> Footpath {
+  claim result.joins(@heel, @toe)
+
+  path_between(@heel, @toe)
+}
 
 pub fn left_by(move: Move) -> Hoofprint {
   match move.gait {
@@ -21,12 +25,32 @@ pub table Age | least: Int | most: Int {
   stale       | 5          | 9
 }
 
+// The same ages, as the player is told them.
+spec fn Age.is_true_after(self, hours: Int) -> Bool {
+  match self {
+    :fresh => 0 <= hours <= 1
+    :cool => 2 <= hours <= 4
+    :stale => hours >= 5
+  }
+}
+
 pub type Finding = bare | prints(toward: Place, age: Age)
 
 pub data Clue { hour: Hour, path: Footpath, finding: Finding }
 
 // Whether Apollo would have found this clue, had the herd taken this route.
 pub fn Clue.allows(self, candidate: Route) -> Bool {
+  claim result == match @finding {
+    :bare => every move in candidate.moves {
+      if @path.joins(move.from, move.to) { move.hour > @hour }
+    }
+    :prints(toward, age) => any move in candidate.moves {
+      @path.joins(move.from, move.to)
+        and toward == (if move.gait == :backward { move.from } else { move.to })
+        and age.is_true_after(@hour - move.hour)
+    }
+  }
+
   match @finding {
     :bare => candidate.moves.all(move => move.path() != @path or move.hour > @hour)
     :prints(toward, age) => candidate.moves.any(
@@ -48,6 +72,12 @@ pub fn inspect(ground: [Hoofprint], path: Footpath, hour: Hour) -> Clue {
   claim if result.finding is :prints(toward, age) {
     any print in ground {
       print.path() == path and print.toe == toward and age.least <= hour - print.hour <= age.most
+    }
+  }
+
+  claim if result.finding is :prints(_, age) {
+    any print in ground {
+      print.path() == path and age.is_true_after(hour - print.hour)
     }
   }
 
