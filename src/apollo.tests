@@ -52,3 +52,14 @@ test "between the computer's players, Apollo usually finds tracks, and either ma
   expect 33 <= found <= 54
   expect tracked >= 50
 }
+
+test "of the caves that the most routes lead to, he searches the first in the alphabet" {
+  var game = night_after([back('N'), :wait, back('I'), :wait, back('H')])
+  for order in [Order.wait, back('C'), :wait, walk('B'), walk('G')] {
+    _ = game.look(game.ground[game.ground.size - 1].path())
+    game.pass_hour(order)
+  }
+
+  expect game.notes.routes_to(at('A')).size == game.notes.routes_to(at('G')).size
+  expect choose_cave(game.notes) == at('A')
+}

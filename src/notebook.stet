@@ -60,12 +60,21 @@ pub fn Notebook.with_clue(self, clue: Clue) -> Notebook {
   Notebook { land: copy @land, hour: @hour, clues: copy @clues + [clue], routes }
 }
 
+pub spec fn Notebook.count_leading_to(self, place: Place) -> Int {
+  @routes.count(candidate => candidate.place() == place)
+}
+
 pub fn Notebook.routes_to(self, place: Place) -> List<Route> {
+  claim every candidate in @routes { result.has(candidate) == (candidate.place() == place) }
+  claim result.size == @count_leading_to(place)
+
   @routes.filter(candidate => candidate.place() == place)
 }
 
 // For each place, the number of routes that lead there.
 pub fn Notebook.suspicions(self) -> [Int; place_count] {
+  claim every place: Place { result[place] == @count_leading_to(place) }
+
   var counts = [0; place_count]
   for candidate in @routes { counts[candidate.place()] += 1 }
   counts
@@ -73,6 +82,13 @@ pub fn Notebook.suspicions(self) -> [Int; place_count] {
 
 // The places that some route leads to, from the most suspected down. Ties are in map order.
 pub fn Notebook.suspects(self) -> List<Place> {
+  // No route's end is left out, so the herd's place is always a suspect.
+  claim every candidate in @routes { result.has(candidate.place()) }
+  claim every place in result { @count_leading_to(place) > 0 }
+  claim every i in 0..result.size, j in 0..i {
+    @count_leading_to(result[j]) >= @count_leading_to(result[i])
+  }
+
   counts = @suspicions()
   terrain.all_places().filter(place => counts[place] > 0).sorted_by(place => -counts[place])
 }

@@ -4,6 +4,21 @@ expect share(0, 7) == "0%" and share(7, 7) == "100%"
 expect share(1, 3) == "33%" and share(2, 3) == "67%"
 expect share(1, 1000) == "<1%" and share(999, 1000) == ">99%"
 
+test "a share is the nearest percentage, but is 0% or 100% only when that's exact" {
+  for total in 1..=250 {
+    for count in 0..=total {
+      shown = share(count, total)
+      expect (shown == "0%") == (count == 0) and (shown == "100%") == (count == total)
+      if shown.trim_suffix("%").to_int() is some(percent) {
+        expect (percent * total - 100 * count).abs() * 2 <= total
+      } else {
+        expect shown == if count * 2 < total { "<1%" } else { ">99%" }
+        expect min(count, total - count) * 200 <= total
+      }
+    }
+  }
+}
+
 test "each hour of a trail is told" {
   orders: List<route.Order> = [walk('N'), back('O'), :wait, :wait]
   expect [1, 2, 3, 4].map(hour => latest_hour(route_of(orders[..hour]))) == [
