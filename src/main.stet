@@ -27,7 +27,8 @@ Options is cli.Cli { role as "ROLE", seed as "--seed N" }
 // A seed that's chosen at random is short, so that it's easy to type again.
 const random_seed_count = 100_000
 
-fn start(chosen: Role?, seed: u64) {
+// Once the seed is chosen, nothing but what's typed can make two games differ.
+fn start(chosen: Role?, seed: u64) uses Console, Stdin, files.read {
   var input = io.stdin()
   role = chosen else prompts.ask_role(edit input)
   play.run(edit input, role, terrain.generate(seed), Hermes(seed))

@@ -36,6 +36,7 @@ table Slip     | line: Str  | answer: Str {
   retreat      | "back m"   | "The herd won't tread the same path twice."
   open_pasture | "hide"     | "There's no cave here to hide in."
   misspelled   | "w sparta" | "No place on the map has that name."
+  apollos      | "look m n" | "You can't do that now."
   blank        | ""         | "That isn't a command."
   map          | "map"      | "Meadow  >>>>>> Nettle"
   routes       | "routes n" | "2 routes to Nettle:"
@@ -51,11 +52,21 @@ test "a slip or a question is answered, and costs Hermes no time" with scenarios
   })
 }
 
+test "a move that would leave the herd in the open is refused, and Hermes is asked again"
+    with scenarios {
+  with_game(() => {
+    printed = transcript("hermes", ["b n", "b i", "b h", "b c", "b b", "w b", "w a"])
+    expect printed.count("That way, the herd couldn't reach a cave by dawn.\n") == 1
+    expect printed.contains("== Hour 9 of 10 ==") and printed.contains("   9  walked C to B")
+  })
+}
+
 test "input that ends in the middle of a game is reported" with scenarios {
   with_game(() => {
     outcome = run_command("hermes --seed 7", input: "walk n\n")
     expect outcome.exit_code == 1
     expect outcome.stderr == "backward-cattle: the input ended before the game did\n"
+    expect run_command("--seed 7").exit_code == 1
   })
 }
 
@@ -82,6 +93,36 @@ test "Apollo's slips cost him neither a look nor his search" with scenarios {
     expect printed.count(guide.not_now) == 3
     expect printed.count("\nApollo inspects") == 6
     expect printed.ends_with("Apollo wins!\n")
+  })
+}
+
+test "an Apollo who quits, or whose input ends, is shown nothing after the question"
+    with scenarios {
+  looks = each(0, 3, 6)
+  with_game(() => {
+    typed = six_looks[..looks]
+    printed = transcript("apollo", typed + ["quit"])
+    expect printed.ends_with(
+      if looks < 6 { "(look PLACE PLACE)\n" } else { "(search A/D/G/O/P/S/W/Y)\n" }
+    )
+
+    ended = run_command("apollo --seed 7", input: typed.join("\n"))
+    expect ended.exit_code == 1 and ended.stdout == printed
+  })
+}
+
+test "the seed that was printed and the same commands give the same game" with scenarios {
+  role = each(Role.all)
+  with_game(() => {
+    // Whatever the map, these are six looks and a search, or moves that are sooner or later legal.
+    tries = terrain.all_places()
+      .flat_map(place => ["w {terrain.initial(place)}", "s {terrain.initial(place)}", "l m n"])
+    typed = "{tries.join("\n")}\nhide\n".repeat(10)
+    first = run_command(role.name, input: typed)
+    expect first.exit_code == 0 and first.stdout.ends_with(" wins!\n")
+
+    seed = first.stdout.lines()[0].trim_prefix("THE BACKWARD CATTLE (seed ").trim_suffix(")")
+    expect run_command("{role.name} --seed {seed}", input: typed) == first
   })
 }
 

@@ -32,6 +32,11 @@ if grep '.\{81\}' game; then fail "a list of routes was too wide"; fi
 [ "$(grep -c "That isn't a command" game)" = 2 ] || fail "expected two mistakes"
 grep -q 'THE TRUE TRAIL' game || fail "the game didn't reach dawn"
 
+# Input that can't be read isn't mistaken for input that has ended.
+status=0
+"$PROGRAM" hermes --seed 7 < . > game 2> errors || status=$?
+[ "$status" = 2 ] || fail "unreadable input gave exit code $status"
+
 # A question arrives before its answer is sent, even through a pipe.
 mkfifo answers questions
 timeout 30 "$PROGRAM" hermes --seed 7 < answers > questions &
