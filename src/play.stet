@@ -47,6 +47,7 @@ pub fn run(edit input: io.Reader, role: Role, land: Land, opponent: Hermes)
   introduce(role, land)
   var game = Night(land), thief = copy opponent
   while not game.is_dawn() {
+    // Each time around is one hour, and leaves no look untaken.
     invariant not game.notes.may_look() and game.trail.hour == hermes_turn.calls.size
 
     hermes_turn(edit input, role, edit game, edit thief)
