@@ -13,6 +13,10 @@ const left_column_width = 40
 pub fn report(game: Night, searched: Place) -> Text {
   require game.is_dawn()
 
+  // The verdict is on the real trail, and the cave that Apollo really chose.
+  claim before words.verdict(trail, cave) { trail == game.trail and cave == searched }
+  claim words.verdict called
+
   [charts(game), timeline(game), reckoning(game.notes), words.verdict(game.trail, searched)].join(
     "\n\n"
   )

@@ -108,3 +108,9 @@ test "Apollo wins with just one of the eight caves, which is the herd's" (seed: 
   expect game.land.caves.filter(each => words.verdict(game.trail, each).ends_with("Apollo wins!"))
     == [cave]
 }
+
+test "the report ends with the verdict on the cave that was searched" (seed: u64, choice: u8) {
+  game = random_hours(seed)[9]
+  searched = game.land.caves[Int(choice) % 8]
+  expect report(game, searched).ends_with("\n\n{words.verdict(game.trail, searched)}")
+}
