@@ -41,17 +41,41 @@ The cattle are in Olive Cave. Hermes wins!
 
 ## What's proved
 For every map and every way of playing:
-- The true route is always among those that Apollo still considers possible.
-- Every hoofprint matches exactly one recorded move, in its path and hour. It points the way that the herd went, or the opposite way if it went backward. Every move has its hoofprint.
-- Apollo's notebook changes only as time passes and by what he finds on the path that he inspects. Hermes's orders have no other effect on it. The computer's Apollo is given that notebook and nothing else, which the compiler checks.
-- The ground never lies: a path looks bare just when it is, and the direction and age that Apollo sees are true of its prints.
-- The trail starts at the Meadow, keeps to the paths and has no gaps. A backward stretch takes two hours, and a forward one takes one.
-- Hermes is never left without a move, and at dawn the herd is in a cave. That a cave can be reached at the start is checked as each game begins.
 
-A few claims assume that `Route.refusal` and `Route.can_hide_by_dawn` return, as `stet prove` says. Both are proved to end, and not to panic unless the stack runs out. That leaves the assumption that there's enough stack and memory for their search, which looks at most ten hours ahead.
+**The herd**
+- The trail starts at the Meadow, keeps to the paths, treads none twice and has no gaps. A backward stretch takes two hours, a forward one takes one, and together they take at most ten.
+- An order is refused only if it breaks the rules above, or leaves no way to a cave by dawn.
+- Hermes is never left without a move, and at dawn the herd is in a cave.
+- The computer's Hermes doesn't hide before hour 8 unless he must.
+
+**The tracks**
+- Every hoofprint matches exactly one recorded move, in its path and hour. It points the way that the herd went, or the opposite way if it went backward. Every move has its hoofprint.
+- The ground never lies: a path looks bare just when it is, and the direction and age that Apollo sees are true of its prints.
+
+**Apollo's notebook**
+- The true route is always among those that Apollo still considers possible, and the herd's place is among his suspects.
+- Each hour, his routes branch by every order that Hermes could have given, and by no other. A clue then removes just the routes that contradict it.
+- His notebook changes only as time passes and by what he finds on the path that he inspects. Hermes's orders have no other effect on it.
+
+**No peeking**
+- In a real game, each look and the search of the computer's Apollo are the ones chosen by functions that are given his notebook and nothing else. He searches a place that the most routes lead to.
+- Apollo gets exactly one look in each hour from the fifth, and the verdict is given on the cave that he chose.
+- From dusk until he has chosen a cave, all that a player who is Apollo is shown comes from his notebook and what he types. The trail can't add a line, drop one or change their order.
+
+The compiler also checks that a game uses no clock, setting or random number once its seed is chosen, so the same seed and commands give the same game.
+
+### Where the proofs stop
+- A few claims assume that `Route.refusal` and `Route.can_hide_by_dawn` return, as `stet prove` says. Both are proved to end, and not to panic unless the stack runs out. That leaves the assumption that there's enough stack and memory for their search, which looks at most ten hours ahead.
+- The rest of the program isn't proved to end or to be free of panics.
+- Secrecy covers what's printed, and not how long it takes. Nor does it hide the seed, which is printed first, and decides the computer's trail: `watch` with the same seed shows it.
+- The proofs are about the notebook, the trail and which of them each text is made from. They don't say that the text is right.
+
+## What's checked as it runs
+- That a cave can be reached from the Meadow, as each game begins.
 
 ## What's only tested
-- That Apollo keeps no impossible route and counts none twice. It's proved that each of his routes passes the game's own test against every clue, and the whole list is compared, hour by hour, with a separate model of the rules.
-- That a player who is Apollo is shown nothing secret before dawn.
-- The maps, the commands, the percentages, the verdict and all else that's printed, and that a seed repeats its game.
+- That Apollo counts no route twice. His whole list is compared, hour by hour, with a separate model of the rules.
+- That the dawn report shows the true trail and what Apollo thought in each hour. Both are read back from the reports of random games.
+- That the role and the seed on the command line are the ones played, and that the herd goes where a player who is Hermes sends it.
+- The maps, the commands, the percentages, who is named the winner and all else that's printed, the exit codes, and how a tie between caves is broken.
 - How well the computer plays. Its Apollo beats its Hermes in about three games out of four.
