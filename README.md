@@ -44,7 +44,7 @@ For every map and every way of playing:
 
 **The herd**
 - The trail starts at the Meadow, keeps to the paths, treads none twice and has no gaps. A backward stretch takes two hours, a forward one takes one, and together they take at most ten.
-- An order is refused only if it breaks the rules above, or leaves no way to a cave by dawn.
+- An order is refused only if it breaks a rule under "How to play", or leaves no way to a cave by dawn.
 - Hermes is never left without a move, and at dawn the herd is in a cave.
 - The computer's Hermes doesn't hide before hour 8 unless he must.
 
