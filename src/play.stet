@@ -23,6 +23,12 @@ pub fn run(edit input: io.Reader, role: Role, land: Land, opponent: Hermes)
     role == :apollo or last apollo.choose_cave(game.notes) returned searched
   }
 
+  // Those calls could be given more arguments. That mustn't change what he chooses.
+  claim before Night.look(game, path) { role == :apollo or path == apollo.choose_path(game.notes) }
+  claim before dawn.report(game, searched) {
+    role == :apollo or searched == apollo.choose_cave(game.notes)
+  }
+
   // He takes every look that he's due, so that not even the hour of one depends on the trail.
   claim before Night.pass_hour(game, _) { not game.notes.may_look() }
   claim before dawn.report(game, _) { game.is_dawn() and not game.notes.may_look() }
