@@ -68,6 +68,7 @@ The compiler also checks that a game uses no clock, setting or random number onc
 - A few claims assume that `Route.refusal` and `Route.can_hide_by_dawn` return, as `stet prove` says. Both are proved to end, and not to panic unless the stack runs out. That leaves the assumption that there's enough stack and memory for their search, which looks at most ten hours ahead.
 - The rest of the program isn't proved to end or to be free of panics.
 - Secrecy covers what's printed, and not how long it takes. Nor does it hide the seed, which is printed first, and decides the computer's trail: `watch` with the same seed shows it.
+- Apollo's two prompts are proved to be given his real notebook. That they're given nothing else of the night is only tested, since a claim can't forbid a function a new argument.
 - The proofs are about the notebook, the trail and which of them each text is made from. They don't say that the text is right.
 
 ## What's checked as it runs

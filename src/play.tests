@@ -155,6 +155,15 @@ test "whatever Apollo types, all that he's shown before the report follows from 
   expect nights.any(game => game.trail.stage() == :ready)
 }
 
+// The shortest and the longest come up once in hundreds of games, so drawn seeds seldom meet them.
+test "the same holds for a trail of any length" {
+  set_time_limit(120s)
+  aim = each(Aim.latest_stretch, :beside_the_herd)
+  seeds: List<u64> = [1173, 24, 0, 2, 6, 1, 143, 866]
+  nights = seeds.map(seed => expect_nothing_secret_shown(seed, [aim; 6]))
+  expect nights.map(game => game.trail.moves.size) == [3, 4, 5, 6, 7, 8, 9, 10]
+}
+
 test "the same holds on any map, with any mix of looks" (seed: u64, aims: [Aim; 6]) {
   set_time_limit(120s)
   _ = expect_nothing_secret_shown(seed, aims)
