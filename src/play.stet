@@ -7,6 +7,7 @@ import ./dawn
 import ./guide
 import ./hermes { Hermes }
 import ./night { Night }
+import ./notebook { Notebook }
 import ./prompts
 import ./terrain { Land }
 import ./words
@@ -33,6 +34,11 @@ pub fn run(edit input: io.Reader, role: Role, land: Land, opponent: Hermes)
   claim before Night.pass_hour(game, _) { not game.notes.may_look() }
   claim before dawn.report(game, _) { game.is_dawn() and not game.notes.may_look() }
 
+  // Nothing touches the night between turns, to slip Apollo a clue or to move the herd.
+  claim before hermes_turn(_, _, game, _) { is_as_left(game, land) }
+  claim before apollo_turn(_, _, game) { is_as_left(game, land) }
+  claim before end_night(_, _, game) { is_as_left(game, land) }
+
   // A player who is Apollo is shown nothing secret. Only these four print: the first has no night
   // to see, and each of the others claims all that it shows him.
   claim never uses Console except [introduce, hermes_turn, apollo_turn, end_night]
@@ -55,12 +61,24 @@ pub fn run(edit input: io.Reader, role: Role, land: Land, opponent: Hermes)
   while not game.is_dawn() {
     // Each time around is one hour, and leaves no look untaken.
     invariant not game.notes.may_look() and game.trail.hour == hermes_turn.calls.size
+    invariant is_as_left(game, land)
 
     hermes_turn(edit input, role, edit game, edit thief)
     if game.notes.may_look() { apollo_turn(edit input, role, edit game) }
   }
 
   end_night(edit input, role, game)
+}
+
+// The night is just as the latest turn left it, or as it was at dusk if there has been none.
+spec fn is_as_left(game: Night, land: Land) -> Bool {
+  if game.notes.hour == 0 {
+    game.notes == Notebook(land)
+  } else if game.notes.hour < 5 or game.notes.may_look() {
+    last hermes_turn(_, _, left, _) returned _ and game == left
+  } else {
+    last apollo_turn(_, _, left) returned _ and game == left
+  }
 }
 
 // These texts were printed, in this order, and nothing else was.
@@ -81,6 +99,7 @@ fn hermes_turn(edit input: io.Reader, role: Role, edit game: Night, edit thief: 
   proved require not game.is_dawn()
   claim if succeeds { game.trail.hour == (old game).trail.hour + 1 }
   claim if succeeds { game.notes == (old game).notes.an_hour_later() }
+  claim if succeeds { game.notes.may_look() == (game.notes.hour >= 5) }
 
   // A player who is Apollo is told only what his notebook says.
   claim if role == :apollo {
@@ -106,6 +125,10 @@ fn hermes_turn(edit input: io.Reader, role: Role, edit game: Night, edit thief: 
 fn apollo_turn(edit input: io.Reader, role: Role, edit game: Night) {
   proved require game.notes.may_look()
   claim if succeeds { not game.notes.may_look() and game.trail == (old game).trail }
+
+  // Whoever plays him, he learns what's on one path, and nothing before or after that.
+  claim before Night.look(inspected, _) { inspected == old game }
+  claim if succeeds { last Night.look(left, _) returned _ and game == left }
 
   // A player who is Apollo is asked once, by a prompt that has only his notebook. Then he's told
   // what's on the path that he chose, and what his notebook makes of it.
@@ -134,6 +157,8 @@ fn apollo_turn(edit input: io.Reader, role: Role, edit game: Night) {
 }
 
 fn end_night(edit input: io.Reader, role: Role, game: Night) {
+  claim before dawn.report(reported, _) { reported == game }
+
   // A player who is Apollo sees the report only once he has chosen a cave, and it's that cave which
   // is searched.
   claim if role == :apollo { prompts.ask_cave.calls.size == 1 }
