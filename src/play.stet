@@ -101,6 +101,18 @@ fn hermes_turn(edit input: io.Reader, role: Role, edit game: Night, edit thief: 
   claim if succeeds { game.notes == (old game).notes.an_hour_later() }
   claim if succeeds { game.notes.may_look() == (game.notes.hour >= 5) }
 
+  // The hour is spent on the order that Hermes gave. A player is asked whenever the herd is ready.
+  claim before Night.pass_hour(moved, order) {
+    moved == old game
+      and if role == :hermes and moved.trail.stage() == :ready {
+        last prompts.ask_order(_, moved) returned order
+      } else {
+        last Hermes.choose_order(_, moved.land, moved.trail) returned order
+      }
+  }
+
+  claim if succeeds { last Night.pass_hour(left, _) returned _ and game == left }
+
   // A player who is Apollo is told only what his notebook says.
   claim if role == :apollo {
     succeeds and has_printed([words.next_hour((old game).notes), words.unseen_hour(game.notes)])
