@@ -23,6 +23,16 @@ pub fn ask_role(edit input: io.Reader) -> Role {
 pub fn ask_order(edit input: io.Reader, game: Night) -> Order {
   claim if succeeds { game.trail.refusal(game.land, result) is none }
 
+  // The order is the one that he typed, and he's never asked again after one that's allowed.
+  claim if succeeds { last ask returned typed and means(typed, result) }
+  claim every ask returned typed {
+    every order: Order {
+      if means(typed, order) and game.trail.refusal(game.land, order) is none {
+        succeeds and result == order
+      }
+    }
+  }
+
   picture = chart.for_hermes(game.trail, game.notes)
   question = words.choices(game.land, game.trail)
   Console.print(picture)
@@ -41,8 +51,21 @@ pub fn ask_order(edit input: io.Reader, game: Night) -> Order {
   }
 }
 
+spec fn means(typed: Command, order: Order) -> Bool {
+  match order {
+    :drive(to, gait) => typed == :drive(to, gait)
+    :wait => typed == :hide
+  }
+}
+
 pub fn ask_path(edit input: io.Reader, notes: Notebook) -> Footpath {
   claim if succeeds { notes.land.paths.has(result) }
+
+  // He inspects the first path on the map that he names.
+  claim if succeeds { last ask returned :look(result) }
+  claim every ask returned typed {
+    if typed is :look(path) and notes.land.paths.has(path) { succeeds and result == path }
+  }
 
   picture = chart.for_apollo(notes)
   question = "Which path will you inspect? (look PLACE PLACE)"
@@ -58,6 +81,12 @@ pub fn ask_path(edit input: io.Reader, notes: Notebook) -> Footpath {
 
 pub fn ask_cave(edit input: io.Reader, notes: Notebook) -> Place {
   claim if succeeds { notes.land.has_cave(result) }
+
+  // He searches the first cave that he names.
+  claim if succeeds { last ask returned :search(result) }
+  claim every ask returned typed {
+    if typed is :search(place) and notes.land.caves.has(place) { succeeds and result == place }
+  }
 
   picture = chart.for_apollo(notes)
   question =
