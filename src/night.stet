@@ -51,7 +51,12 @@ pub fn Night.new(land: Land) -> Night {
   Night { land, trail: Route.at_dusk(), ground: [], notes: Notebook(land) }
 }
 
-pub fn Night.is_dawn(self) -> Bool { @trail.hour == last_hour }
+pub fn Night.is_dawn(self) -> Bool {
+  // The night is neither cut short nor drawn out.
+  claim result == (@trail.hour == 10)
+
+  @trail.hour == last_hour
+}
 
 // Spends the next hour on Hermes's order.
 pub fn Night.pass_hour(edit self, order: Order) {

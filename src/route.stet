@@ -153,6 +153,9 @@ pub spec fn Route.continues(self, earlier: Route, land: Land) -> Bool {
 }
 
 pub fn Route.is_in_cave(self, land: Land) -> Bool {
+  // A herd that has only just arrived counts, and one that's still on its way doesn't.
+  claim result == (@hours_spent() <= @hour and land.caves.has(@place()))
+
   @stage() != :under_way and land.has_cave(@place())
 }
 
