@@ -55,6 +55,7 @@ For every map and every way of playing:
 **Apollo's notebook**
 - The true route is always among those that Apollo still considers possible, and the herd's place is among his suspects.
 - Each hour, his routes branch by every order that Hermes could have given, and by no other. A clue then removes just the routes that contradict it.
+- He counts no route twice.
 - His notebook changes only as time passes and by what he finds on the path that he inspects. Hermes's orders have no other effect on it.
 
 **No peeking**
@@ -75,8 +76,9 @@ The compiler also checks that a game uses no clock, setting or random number onc
 - That a cave can be reached from the Meadow, as each game begins.
 
 ## What's only tested
-- That Apollo counts no route twice. His whole list is compared, hour by hour, with a separate model of the rules.
 - That the dawn report shows the true trail and what Apollo thought in each hour. Both are read back from the reports of random games.
 - That the role and the seed on the command line are the ones played, and that the herd goes where a player who is Hermes sends it.
 - The maps, the commands, the percentages, who is named the winner and all else that's printed, the exit codes, and how a tie between caves is broken.
 - How well the computer plays. Its Apollo beats its Hermes in about three games out of four.
+
+Apollo's whole list of routes is also compared, hour by hour, with a separate model of the rules.

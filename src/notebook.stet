@@ -16,6 +16,9 @@ pub type Notebook {
   claim every candidate in @routes { candidate.hour == @hour }
   claim every clue in @clues { clue.hour <= @hour }
 
+  // No route is counted twice, which would skew his suspicions.
+  claim @routes.all_distinct(candidate => candidate)
+
   // Apollo keeps no route that contradicts what he found.
   claim every candidate in @routes, clue in @clues { clue.allows(candidate) }
 
@@ -47,7 +50,23 @@ pub fn Notebook.an_hour_later(self) -> Notebook {
   }
 
   routes = @routes.flat_map(candidate => candidate.continuations(@land))
+  proof branches_stay_apart(@routes, candidate => candidate.continuations(@land))
   Notebook { land: copy @land, hour: @hour + 1, clues: copy @clues, routes }
+}
+
+// Two routes never branch into the same one, since each branch remembers where it came from.
+proof fn branches_stay_apart(routes: [Route], branches: fn(Route) -> List<Route>) {
+  require routes.all_distinct(stem => stem.moves)
+  require every stem in routes { branches(stem).all_distinct(next => next) }
+  require every stem in routes, next in branches(stem) { next.earlier_moves() == stem.moves }
+  claim routes.flat_map(branches).all_distinct(next => next)
+
+  if routes.last() is some(latest) {
+    others = routes[..routes.size - 1]
+    branches_stay_apart(others, branches)
+    prove routes.flat_map(branches) == others.flat_map(branches) + branches(latest)
+    prove every next in others.flat_map(branches) { next.earlier_moves() != latest.moves }
+  }
 }
 
 pub fn Notebook.with_clue(self, clue: Clue) -> Notebook {

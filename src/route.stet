@@ -103,6 +103,7 @@ pub proof fn refusals_follow_the_rules(trail: Route, land: Land, order: Order) {
 
 pub fn Route.legal_orders(self, land: Land) -> List<Order> {
   claim every order: Order { result.has(order) == (@refusal(land, order) is none) }
+  claim result.all_distinct(order => order)
 
   // Hermes is never left without a move.
   claim if @hour < last_hour and @can_hide_by_dawn(land) { result.size > 0 }
@@ -134,6 +135,8 @@ pub fn Route.continuations(self, land: Land) -> List<Route> {
 
   claim every next in result { next.follows(self) }
   claim every next in result { next.continues(self, land) }
+  claim result.all_distinct(next => next)
+  claim every next in result { next.earlier_moves() == @moves }
 
   @legal_orders(land).map(order => @after(order))
 }
@@ -143,6 +146,15 @@ pub spec fn Route.follows(self, earlier: Route) -> Bool {
   @hour == earlier.hour + 1
     and (every move in earlier.moves { @moves.has(move) })
     and (every move in @moves { earlier.moves.has(move) or move.hour == @hour })
+}
+
+// The moves that it had an hour ago.
+pub spec fn Route.earlier_moves(self) -> [Move] {
+  if @moves.last() is some(move) and move.hour == @hour {
+    @moves[..@moves.size - 1]
+  } else {
+    @moves
+  }
 }
 
 // It's what `earlier` becomes by one order that the rules allow.
@@ -189,6 +201,7 @@ fn Route.obstacle(self, land: Land, order: Order) -> Refusal? {
 // Waiting comes first, so that a search for a cave stops at the first one that it meets.
 fn Route.nearby_orders(self, land: Land) -> List<Order> {
   claim result.has(:wait)
+  claim result.all_distinct(order => order)
   claim every to: Place, gait: Gait {
     if land.has_path(@place(), to) { result.has(:drive(to, gait)) }
   }
@@ -196,12 +209,13 @@ fn Route.nearby_orders(self, land: Land) -> List<Order> {
   var orders: List<Order> = [:wait]
   neighbors = land.neighbors(@place())
   for at, to in neighbors {
+    invariant orders.all_distinct(order => order)
     invariant every done in neighbors[..at] {
       orders.has(:drive(done, :forward)) and orders.has(:drive(done, :backward))
     }
 
-    orders.push(:drive(to, :forward))
-    orders.push(:drive(to, :backward))
+    orders.push_unique(:drive(to, :forward))
+    orders.push_unique(:drive(to, :backward))
   }
 
   orders
