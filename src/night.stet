@@ -83,6 +83,9 @@ pub fn Night.look(edit self, path: Footpath) -> Clue {
   claim @notes == (old @notes).with_clue(result)
 
   clue = tracks.inspect(@ground, path, @trail.hour)
+
+  // What he finds is true of the real trail, so that route stays in his notebook.
+  prove clue.allows(@trail)
   @notes = @notes.with_clue(clue)
   clue
 }

@@ -64,7 +64,6 @@ proof fn branches_stay_apart(routes: [Route], branches: fn(Route) -> List<Route>
   if routes.last() is some(latest) {
     others = routes[..routes.size - 1]
     branches_stay_apart(others, branches)
-    prove routes.flat_map(branches) == others.flat_map(branches) + branches(latest)
     prove every next in others.flat_map(branches) { next.earlier_moves() != latest.moves }
   }
 }

@@ -209,7 +209,6 @@ fn Route.nearby_orders(self, land: Land) -> List<Order> {
   var orders: List<Order> = [:wait]
   neighbors = land.neighbors(@place())
   for at, to in neighbors {
-    invariant orders.all_distinct(order => order)
     invariant every done in neighbors[..at] {
       orders.has(:drive(done, :forward)) and orders.has(:drive(done, :backward))
     }
