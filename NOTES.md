@@ -5,7 +5,9 @@ SPEC.md is a short brief, so these were decided here.
 - **How does the pursuit end?** Always at dawn, when Apollo searches one cave. He can't catch the herd during the night, so every finished game prints the trail.
 - **What does Apollo inspect?** One path an hour, anywhere on the map. If he saw all the paths at a place, an odd number of tracks would give the herd away, and their direction wouldn't matter.
 - **Which hour does a backward stretch's hoofprint have?** The first of its two, which is the hour recorded for the move.
-- **Is the seed a secret from a player who is Apollo?** No. It's printed at the start so that a game can be played again, though `watch` with that seed would show him the trail.
+- **Is the seed a secret from a player who is Apollo?** No. It's printed at the start so that a game can be played again, though `watch` with that seed would show him the trail, and a map that he plays twice has the same trail twice. Printing it only at dawn wouldn't be enough, since the map gives away a short seed to anyone who tries them all. The alternative is a second seed for Hermes, long, random and printed at dawn. Then `--seed` alone would no longer replay a game.
+- **Must a player be able to see every possible route?** No. There can be thousands, so `routes PLACE` lists the first 12 and counts the rest, and the true route may be among the rest. The alternative is a way to page through them.
+- **How long may a typed line be?** Any length, so an endless one uses up the memory. The alternative is a limit, with a longer line counted as a mistake.
 
 ## Rules that must always hold
 1. The true route is always among those that Apollo still considers possible.
@@ -26,4 +28,4 @@ SPEC.md is a short brief, so these were decided here.
 - The computer's Hermes moves at random, by the seed, and doesn't hide before hour 8 unless he must. So a seed gives the same trail each time that you play Apollo on it.
 - The computer's Apollo searches the cave that the most routes lead to. A tie goes to the first in the alphabet.
 - A mistyped or refused command costs no time.
-- The exit code is 0 for a finished game, whoever wins, and for `quit`. It's 1 if the input ends first, and 2 for a wrong argument or unreadable input.
+- The exit code is 0 for a finished game, whoever wins, and for `quit`. It's 1 if the input ends first, and 2 for a wrong argument or unreadable input. Output that can't be written turns a 0 into 101, and a closed pipe ends the game with 141.

@@ -16,7 +16,7 @@ A hidden pursuit for the terminal. Hermes has stolen Apollo's cattle, and has te
 |-|-|-|
 | Hermes | `walk nettle`, `back olive`, `hide` | drive the herd forward or backward, or stay in a cave |
 | Apollo | `look meadow nettle`, and at dawn `search sage` | inspect a path, or search a cave |
-| Either | `routes`, `routes olive` | list the routes that are still possible |
+| Either | `routes`, `routes olive` | count the routes that are still possible, with an example for each place, or list up to 12 for one |
 | Either | `map`, `help`, `quit` | |
 
 Initials will do, as in `w n` or `l m n`. Here Hermes backs into the nearest cave, and gets away with it:
@@ -47,6 +47,7 @@ For every map and every way of playing:
 - An order is refused only if it breaks a rule under "How to play", or leaves no way to a cave by dawn.
 - Hermes is never left without a move, and at dawn the herd is in a cave.
 - The computer's Hermes doesn't hide before hour 8 unless he must.
+- A player who is Hermes is asked whenever the herd is ready, and it obeys his first legal command.
 
 **The tracks**
 - Every hoofprint matches exactly one recorded move, in its path and hour. It points the way that the herd went, or the opposite way if it went backward. Every move has its hoofprint.
@@ -60,13 +61,15 @@ For every map and every way of playing:
 
 **No peeking**
 - In a real game, each look and the search of the computer's Apollo are the ones chosen by functions that are given his notebook and nothing else. He searches a place that the most routes lead to.
-- Apollo gets exactly one look in each hour from the fifth, and the verdict is given on the cave that he chose.
-- From dusk until he has chosen a cave, all that a player who is Apollo is shown comes from his notebook and what he types. The trail can't add a line, drop one or change their order.
+- Apollo gets exactly one look in each hour from the fifth, and the verdict is given on the cave that he chose. If a player is Apollo, those are the first path and the first cave that he names when he's asked.
+- Nothing changes the trail or the notebook between turns.
+- From dusk until he has chosen a cave, all that a player who is Apollo is shown comes from his notebook or from his two prompts. The trail can't add a line, drop one or change their order outside those prompts.
 
 The compiler also checks that a game uses no clock, setting or random number once its seed is chosen, so the same seed and commands give the same game.
 
 ### Where the proofs stop
 - A few claims assume that `Route.refusal` and `Route.can_hide_by_dawn` return, as `stet prove` says. Both are proved to end, and not to panic unless the stack runs out. That leaves the assumption that there's enough stack and memory for their search, which looks at most ten hours ahead.
+- Two claims also assume that the computer's Apollo returns a choice. That's only tested.
 - The rest of the program isn't proved to end or to be free of panics.
 - Secrecy covers what's printed, and not how long it takes. Nor does it hide the seed, which is printed first, and decides the computer's trail: `watch` with the same seed shows it.
 - Apollo's two prompts are proved to be given his real notebook. That they're given nothing else of the night is only tested, since a claim can't forbid a function a new argument.
@@ -77,8 +80,8 @@ The compiler also checks that a game uses no clock, setting or random number onc
 
 ## What's only tested
 - That the dawn report shows the true trail and what Apollo thought in each hour. Both are read back from the reports of random games.
-- That the role and the seed on the command line are the ones played, and that the herd goes where a player who is Hermes sends it.
-- The maps, the commands, the percentages, who is named the winner and all else that's printed, the exit codes, and how a tie between caves is broken.
-- How well the computer plays. Its Apollo beats its Hermes in about three games out of four.
+- That the role and the seed on the command line are the ones played, and that a typed line is read as the right command.
+- The maps, the percentages, who is named the winner and all else that's printed, the exit codes, and how a tie between caves is broken.
+- How well the computer plays. Its Apollo beats its Hermes in about seven games out of ten.
 
 Apollo's whole list of routes is also compared, hour by hour, with a separate model of the rules.
