@@ -5,27 +5,37 @@ SPEC.md is a short brief, so these were decided here.
 - **How does the pursuit end?** Always at dawn, when Apollo searches one cave. He can't catch the herd during the night, so every finished game prints the trail.
 - **What does Apollo inspect?** One path an hour, anywhere on the map. If he saw all the paths at a place, an odd number of tracks would give the herd away, and their direction wouldn't matter.
 - **Which hour does a backward stretch's hoofprint have?** The first of its two, which is the hour recorded for the move.
-- **Is the seed a secret from a player who is Apollo?** No. It's printed at the start so that a game can be played again, though `watch` with that seed would show him the trail, and a map that he plays twice has the same trail twice. Printing it only at dawn wouldn't be enough, since the map gives away a short seed to anyone who tries them all. The alternative is a second seed for Hermes, long, random and printed at dawn. Then `--seed` alone would no longer replay a game.
-- **Must a player be able to see every possible route?** No. There can be thousands, so `routes PLACE` lists the first 12 and counts the rest, and the true route may be among the rest. The alternative is a way to page through them.
-- **How long may a typed line be?** Any length, so an endless one uses up the memory. The alternative is a limit, with a longer line counted as a mistake.
+- **Does a match repeat the list of commands?** No. It counts as part of the rules, so it's printed on the first night only, and by `help`. In `watch`, each night begins with its map.
+- **Which trail of a style does the computer's Hermes drive?** Any that the map allows, all equally likely. So within a style, long trails come up more often than short ones, because there are more of them.
 
 ## Rules that must always hold
 1. The true route is always among those that Apollo still considers possible.
-2. The computer's Apollo chooses where to look, and which cave to search, from discovered tracks alone, and a player who is Apollo is shown nothing more until dawn.
+2. The computer's Apollo chooses where to look, and which cave to search, from discovered tracks alone, and a player who is Apollo is shown nothing more until dawn. The trails that a match has shown at dawn count as discovered tracks.
 3. Every hoofprint matches one recorded move, including its direction and hour.
 4. A stretch walked backward costs Hermes two hours, and one walked forward costs one.
 5. The ground never lies to Apollo about what's on it, and he keeps no route that contradicts what he found.
 6. Hermes is never left without a move, and at dawn the herd is in a cave.
 7. The same seed and the same commands give the same game.
+8. Apollo's memory holds exactly the trails of this match's earlier dawns. Nothing of tonight's trail reaches it before he has searched.
+9. Memory never rules a route out. Every route that the tracks allow keeps some weight, the true one included.
+10. The score counts each night's verdict once.
 
 ## Other rules
 - A map is 5 by 5, with the Meadow in the middle and 35 of the 40 possible paths. Every place can be reached, none is a dead end, and no cave is next to the Meadow or another cave.
 - A move that would leave the herd in the open at dawn is refused, so Apollo doesn't consider such routes either.
 - In each hour Hermes moves first. A stretch's prints can be found from the hour in which it begins, and a herd that's halfway along counts as being where it's heading.
 - Apollo may inspect a path again. It may have been crossed since, or its prints may have aged enough to date them better.
-- A percentage counts every possible route equally. It isn't a forecast of what a clever Hermes would do.
+- `--nights N`, from 1 to 9, plays N nights in one role, each on the next seed's map, with 0 following the largest. All are played, even once the match is decided. A single night has no opening line, score or result.
+- A route's style is early if the herd's first hour in hiding is hour 5 or before, midway if that's hour 6 or 7, and otherwise late. It's also forward, or backward if it has any backward stretch. A route is judged as it stands, so it's late until the herd has spent an hour in hiding. Arriving at a cave isn't yet hiding.
+- Apollo remembers the style of each dawn's trail, whoever won. A night's opening lists them as early, midway, late, with forward before backward.
+- In each hour, one vote is shared equally among all the routes that Hermes could have taken by then, ignoring clues. Each remembered trail adds a vote, shared equally among those of its style, or lost if there are none. A route that a clue rules out takes its weight away with it.
+- A percentage is a place's share of the weight that's left, so with nothing remembered it counts every possible route equally. Suspects are ranked by weight, with exact ties in alphabetical order. Counts of routes are plain counts.
+- In a match, `help` also explains styles and what a percentage means.
 - A player who is Hermes sees where Apollo looks, and what he suspects.
-- The computer's Hermes moves at random, by the seed, and doesn't hide before hour 8 unless he must. So a seed gives the same trail each time that you play Apollo on it.
-- The computer's Apollo searches the cave that the most routes lead to. A tie goes to the first in the alphabet.
+- On a first night, the computer's Hermes moves at random, and doesn't hide before hour 8 unless he must. On each later night he draws one of the styles that the map allows, all equally likely, and drives a random trail of that style. His trails depend on the seed and the night alone, and not on how Apollo plays.
+- The computer's Apollo uses the weights to choose his looks, and searches the cave with the most weight. A tie goes to the first in the alphabet.
+- The seed is printed, and is no secret from a player who is Apollo.
+- `routes PLACE` lists the first 12 routes and counts the rest, which may include the true one.
+- A typed line may be of any length.
 - A mistyped or refused command costs no time.
-- The exit code is 0 for a finished game, whoever wins, and for `quit`. It's 1 if the input ends first, and 2 for a wrong argument or unreadable input. Output that can't be written turns a 0 into 101, and a closed pipe ends the game with 141.
+- The exit code is 0 for a finished game, whoever wins, and for `quit`. It's 1 if the input ends first, and 2 for a wrong argument or unreadable input. A `quit` or the end of input stops a whole match, with no result. Output that can't be written turns a 0 into 101, and a closed pipe ends the game with 141.
