@@ -61,9 +61,17 @@ pub fn Route.stage(self) -> Stage {
   claim (result == :under_way) == (@hours_spent() > @hour)
   claim (result == :ready) == (@hours_spent() == @hour)
 
-  arrival_hour = if @moves.last() is some(move) { move.arrival_hour() } else { 0 }
+  arrival_hour = @arrival_hour()
   if @hour < arrival_hour { :under_way } else if @hour == arrival_hour { :ready } else { :hidden }
 }
+
+// The herd's first hour in hiding, or none if it hasn't hidden yet.
+pub fn Route.first_hidden_hour(self) -> Int? {
+  if @stage() == :hidden { @arrival_hour() + 1 } else { none }
+}
+
+// The hour in which the latest stretch ends.
+fn Route.arrival_hour(self) -> Int { @moves.last()?.arrival_hour() else 0 }
 
 pub fn Route.has_trodden(self, path: Footpath) -> Bool { @moves.any(move => move.path() == path) }
 
