@@ -1,14 +1,14 @@
-// backward-cattle [ROLE] [--seed N]
+// backward-cattle [ROLE] [--seed N] [--nights N]
 import cli
 import io
 import ./command { Role }
+import ./contest { NightCount }
 import ./dawn
 import ./guide
 import ./hermes { Hermes }
 import ./night { Night }
 import ./play
 import ./prompts { Stopped }
-import ./terrain
 
 // A night is played and reported only by these parts of play.run, so their claims cover every game.
 claim never uses Hermes.choose_order except [play.hermes_turn]
@@ -18,20 +18,21 @@ claim never uses dawn.report except [play.end_night]
 
 // A hidden pursuit, in which Hermes can make hoofprints point the wrong way.
 data Options {
-  role: Role?,  // hermes, apollo or watch, asked for if it's left out
-  seed: u64?,   // the map to play on, chosen at random if it's left out
+  role: Role?,             // hermes, apollo or watch, asked for if it's left out
+  seed: u64?,              // the map to play on, chosen at random if it's left out
+  nights: NightCount = 1,  // play a match of N nights, from 1 to 9
 }
 
-Options is cli.Cli { role as "ROLE", seed as "--seed N" }
+Options is cli.Cli { role as "ROLE", seed as "--seed N", nights as "--nights N" }
 
 // A seed that's chosen at random is short, so that it's easy to type again.
 const random_seed_count = 100_000
 
 // Once the seed is chosen, nothing but what's typed can make two games differ.
-fn start(chosen: Role?, seed: u64) uses Console, Stdin, files.read {
+fn start(chosen: Role?, seed: u64, nights: NightCount) uses Console, Stdin, files.read {
   var input = io.stdin()
   role = chosen else prompts.ask_role(edit input)
-  play.run(edit input, role, terrain.generate(seed), Hermes(seed))
+  play.run_match(edit input, role, seed, nights)
 }
 
 fn main() -> u8 {
@@ -39,7 +40,7 @@ fn main() -> u8 {
   seed = options.seed else u64(Random.below(random_seed_count))
   Console.print("THE BACKWARD CATTLE (seed {seed})\n\n{guide.rules}\n")
 
-  start(options.role, seed) catch e {
+  start(options.role, seed, options.nights) catch e {
     return match e {
       Stopped(:quit) => 0
       Stopped(:input_ended) => io.report(1, "backward-cattle: the input ended before the game did")

@@ -1,5 +1,9 @@
 // These tests run the real main on a simulated machine.
 import server/scenarios { run_command }
+import ./terrain
+import ./chart
+
+const single_night: [u8] = embed "../test/watch-7.txt"
 
 fn with_game(scene: fn()) { scenarios.run(main, autostart: false, scene) }
 
@@ -132,5 +136,90 @@ test "with no role, the player is asked for one" with scenarios {
     expect printed.count("Which part will you play?") == 2
     expect printed.contains("You are Apollo.")
     expect not transcript("", ["quit"]).contains("== Hour")
+  })
+}
+
+test "a match of one night is a plain game, and there can't be more than nine" with scenarios {
+  with_game(() => {
+    expect transcript("watch", []).bytes == single_night
+    expect transcript("watch --nights 1", []).bytes == single_night
+    for count in ["0", "10", "two", "-1"] {
+      outcome = run_command("watch --seed 7 --nights {count}")
+      expect outcome.exit_code == 2 and outcome.stdout == "" and outcome.stderr.contains("--nights")
+    }
+  })
+}
+
+// The lines that a match adds to its nights.
+fn match_lines(printed: Str) -> List<Text> {
+  printed.lines()
+    .filter(
+      line => line.starts_with("=== ")
+        or line.starts_with("Score: ")
+        or line.starts_with("Apollo remembers")
+        or line.ends_with(" the match.")
+        or line == "The match is drawn."
+    )
+    .map(line => Text(line))
+}
+
+// All that follows the first place where a text is printed.
+fn after(printed: Str, text: Str) -> Str { printed.cut_text(text).1 else panic("it isn't printed") }
+
+const first_night: List<Str> = ["walk nettle", "back olive", "hide"]
+const second_night: List<Str> = ["walk laurel", "walk kestrel", "hide"]
+const third_night: List<Str> = ["walk nettle", "walk olive", "hide"]
+
+test "a match gives the rules and asks for the role once, and its first night is a plain game"
+    with scenarios {
+  set_time_limit(120s)
+  with_game(() => {
+    printed = transcript("--nights 3", ["hermes"] + first_night + ["quit"])
+    for once in [guide.rules, "Which part will you play?", "You are Hermes."] {
+      expect printed.count(once) == 1
+    }
+
+    plain = after(transcript("hermes", first_night), "== Hour 1 ")
+    expect plain.contains("Apollo searches Dew Cave") and plain.ends_with("Hermes wins!\n")
+    expect after(printed, "== Hour 1 ").starts_with("{plain}Score: Hermes 1, Apollo 0.\n")
+  })
+}
+
+test "quitting or running out of input stops the whole match, with no result" with scenarios {
+  set_time_limit(120s)
+  with_game(() => {
+    typed = first_night + second_night
+    printed = transcript("hermes --nights 3", typed + ["quit"] + third_night)
+    expect printed.count("Score: ") == 2 and printed.ends_with(")\n")
+    expect match_lines(printed).last() == "=== Night 3 of 3 (seed 9) ==="
+
+    ended = run_command("hermes --seed 7 --nights 3", input: typed.join("\n"))
+    expect ended.exit_code == 1 and ended.stdout == printed
+  })
+}
+
+test "each verdict is scored once, and the last score decides the match" with scenarios {
+  set_time_limit(120s)
+  with_game(() => {
+    lines = transcript("watch --nights 3", []).lines()
+    var hermes = 0, apollo = 0
+    for i, line in lines {
+      if not line.ends_with(" wins!") { continue }
+      if line.ends_with("Hermes wins!") { hermes += 1 } else { apollo += 1 }
+      expect lines[i + 1] == "Score: Hermes {hermes}, Apollo {apollo}."
+    }
+
+    expect hermes + apollo == 3 and lines.count(line => line.starts_with("Score: ")) == 3
+    expect lines.last() == "{if hermes > apollo { "Hermes" } else { "Apollo" }} takes the match."
+  })
+}
+
+test "the map of seed 0 follows that of the largest seed" with scenarios {
+  set_time_limit(120s)
+  with_game(() => {
+    printed = run_command("watch --seed 18446744073709551615 --nights 2").stdout
+    expect printed.contains("\n=== Night 1 of 2 (seed 18446744073709551615) ===\n")
+    expect after(printed, "\n=== Night 2 of 2 (seed 0) ===\n")
+      .contains(chart.draw(terrain.generate(0), :wide).join("\n"))
   })
 }

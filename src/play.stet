@@ -1,8 +1,9 @@
-// Runs a game from dusk to dawn. The computer plays whichever parts the player doesn't.
+// Runs each night from dusk to dawn. The computer plays whichever parts the player doesn't.
 import io
 import ./apollo
 import ./chart
 import ./command { Role }
+import ./contest { NightCount, Outcome, Round }
 import ./dawn
 import ./guide
 import ./hermes { Hermes }
@@ -13,7 +14,22 @@ import ./terrain { Land }
 import ./words
 
 // With no clock, settings or random numbers, a game depends only on its arguments and what's typed.
-pub fn run(edit input: io.Reader, role: Role, land: Land, opponent: Hermes)
+pub fn run_match(edit input: io.Reader, role: Role, seed: u64, nights: NightCount)
+    uses Console, Stdin, files.read {
+  var outcomes = List<Outcome>()
+  for night in 1..=nights {
+    round = Round { night, nights }
+    night_seed = round.seed(seed)
+    if round.is_in_match() { Console.print(words.opening(round, night_seed)) }
+
+    outcomes.push(run(edit input, role, terrain.generate(night_seed), Hermes(night_seed), round))
+    if round.is_in_match() { Console.print(words.score(contest.score(outcomes))) }
+  }
+
+  if nights > 1 { Console.print(words.match_result(contest.score(outcomes))) }
+}
+
+fn run(edit input: io.Reader, role: Role, land: Land, opponent: Hermes, round: Round) -> Outcome
     uses Console, Stdin, files.read {
   // The computer's Apollo chooses each look, and his search, from his notebook alone.
   claim before Night.look(game, path) {
@@ -46,7 +62,7 @@ pub fn run(edit input: io.Reader, role: Role, land: Land, opponent: Hermes)
   claim never uses Stdin except [prompts.ask_order, prompts.ask_path, prompts.ask_cave]
 
   // Nor can the trail decide which of them is called, or for which role.
-  claim before introduce(played, _) { played == role and Night.new never called }
+  claim before introduce(played, _, _) { played == role and Night.new never called }
   claim before hermes_turn(_, played, game, _) {
     played == role and game.trail.hour == hermes_turn.calls.size
   }
@@ -56,7 +72,7 @@ pub fn run(edit input: io.Reader, role: Role, land: Land, opponent: Hermes)
   claim if succeeds { end_night.calls.size == 1 }
   claim fails == (hermes_turn failed _ or apollo_turn failed _ or end_night failed _)
 
-  introduce(role, land)
+  introduce(role, land, round)
   var game = Night(land), thief = copy opponent
   while not game.is_dawn() {
     // Each time around is one hour, and leaves no look untaken.
@@ -87,12 +103,14 @@ spec fn has_printed(texts: [Text]) -> Bool {
     and every i, text in texts { Console.print.calls[i].args.t == text }
 }
 
-fn introduce(role: Role, land: Land) {
-  Console.print(match role {
-    :hermes => guide.hermes_commands
-    :apollo => guide.apollo_commands
-    :watch => chart.draw(land, :wide).join("\n")
-  })
+// A player is told the commands once. A watcher has no prompt to show the map, so it's drawn here.
+fn introduce(role: Role, land: Land, round: Round) {
+  match role {
+    :watch => Console.print(chart.draw(land, :wide).join("\n"))
+    _ if round.night > 1 => {}
+    :hermes => Console.print(guide.hermes_commands)
+    :apollo => Console.print(guide.apollo_commands)
+  }
 }
 
 fn hermes_turn(edit input: io.Reader, role: Role, edit game: Night, edit thief: Hermes) {
@@ -168,7 +186,7 @@ fn apollo_turn(edit input: io.Reader, role: Role, edit game: Night) {
   Console.print(words.suspicion(game.notes))
 }
 
-fn end_night(edit input: io.Reader, role: Role, game: Night) {
+fn end_night(edit input: io.Reader, role: Role, game: Night) -> Outcome {
   claim before dawn.report(reported, _) { reported == game }
 
   // A player who is Apollo sees the report only once he has chosen a cave, and it's that cave which
@@ -191,4 +209,5 @@ fn end_night(edit input: io.Reader, role: Role, game: Night) {
   }
 
   Console.print(dawn.report(game, searched))
+  Outcome { trail: game.trail, searched }
 }

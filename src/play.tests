@@ -18,7 +18,7 @@ fn printed_by_run(role: Role, seed: u64, typed: [Text]) -> List<Text> {
   var screen = Screen {}
   with Console = edit screen, Stdin = FakeStdin.new(typed.join("\n")) {
     var input = io.stdin()
-    run(edit input, role, terrain.generate(seed), Hermes(seed))
+    run_match(edit input, role, seed, nights: 1)
   }
 
   screen.printed
@@ -53,7 +53,7 @@ test "in a real game, the computer's Apollo looks and searches where his noteboo
 fn against_hermes() -> u8 {
   seed = Env.args()[0].to_u64() else panic("expected a seed")
   var input = io.stdin()
-  run(edit input, :apollo, sample_land(), Hermes(seed)) catch _ { return 1 }
+  _ = run(edit input, :apollo, sample_land(), Hermes(seed), Round {}) catch _ { return 1 }
   0
 }
 
@@ -80,7 +80,7 @@ fn printed_from_clues(land: Land, clues: [Clue], typed: [Text]) -> List<Text> {
   var screen = Screen {}, notes = Notebook(land)
   with Console = edit screen, Stdin = FakeStdin.new(typed.join("\n")) {
     var input = io.stdin()
-    introduce(:apollo, land)
+    introduce(:apollo, land, Round {})
     for hour in 1..=10 {
       Console.print("\n== Hour {hour} of 10 ==")
       notes = notes.an_hour_later()

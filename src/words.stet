@@ -1,4 +1,5 @@
-// Puts moves, clues and suspicions into words.
+// Puts moves, clues, suspicions and scores into words.
+import ./contest { Round, Score }
 import ./notebook { Notebook }
 import ./route { Gait, Move, Refusal, Route, last_hour }
 import ./terrain { Land, Place, initial, name }
@@ -121,4 +122,17 @@ pub fn verdict(trail: Route, searched: Place) -> Text {
   search = "Apollo searches {name(searched)} Cave"
   if searched == trail.place() { return "{search}, and finds his cattle. Apollo wins!" }
   "{search}, and finds only bats.\nThe cattle are in {name(trail.place())} Cave. Hermes wins!"
+}
+
+// The rules end with a blank line, so the first night needs none before it.
+pub fn opening(round: Round, seed: u64) -> Text {
+  gap = if round.night > 1 { "\n" } else { "" }
+  "{gap}=== Night {round.night} of {round.nights} (seed {seed}) ==="
+}
+
+pub fn score(points: Score) -> Text { "Score: Hermes {points.hermes}, Apollo {points.apollo}." }
+
+pub fn match_result(points: Score) -> Str {
+  if points.hermes == points.apollo { return "The match is drawn." }
+  if points.hermes > points.apollo { "Hermes takes the match." } else { "Apollo takes the match." }
 }

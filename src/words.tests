@@ -66,3 +66,9 @@ test "a long list of routes is cut short, and says how many it left out" {
   lines = routes(notes, at('O')).lines()
   expect lines[13] == "  and {notes.suspicions()[at('O')] - 12} more"
 }
+
+test match_result {
+  Score { hermes: 2, apollo: 1 } => "Hermes takes the match."
+  Score { hermes: 0, apollo: 2 } => "Apollo takes the match."
+  Score { hermes: 4, apollo: 4 } => "The match is drawn."
+}
