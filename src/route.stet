@@ -149,6 +149,16 @@ pub fn Route.continuations(self, land: Land) -> List<Route> {
   @legal_orders(land).map(order => @after(order))
 }
 
+// For each hour from dusk to dawn, every route that Hermes could have taken by then.
+pub fn all_by_hour(land: Land) -> List<List<Route>> {
+  var hours: List<List<Route>> = [[Route.at_dusk()]]
+  for hour in 0..last_hour {
+    hours.push(hours[hour].flat_map(candidate => candidate.continuations(land)))
+  }
+
+  hours
+}
+
 // It's an hour later than `earlier`, and any move that it adds was begun in that hour.
 pub spec fn Route.follows(self, earlier: Route) -> Bool {
   @hour == earlier.hour + 1
