@@ -25,11 +25,11 @@ pub fn choose_path(notes: Notebook) -> Footpath {
     else panic("the map has no paths")
 }
 
-// Picks the place that the most routes lead to, which at dawn is a cave.
+// Picks the place with the most weight, which at dawn is a cave.
 pub fn choose_cave(notes: Notebook) -> Place {
   claim notes.count_leading_to(result) > 0
   claim every place: Place {
-    notes.count_leading_to(place) <= notes.count_leading_to(result)
+    notes.weight_leading_to(place) <= notes.weight_leading_to(result)
   }
 
   notes.suspects().first() else panic("the true route is always possible")

@@ -29,13 +29,12 @@ pub fn trail_overlay(trail: Route) -> Overlay {
   overlay
 }
 
-// What Apollo last saw on each path, and the share of his routes that lead to each place.
+// What Apollo last saw on each path, and each place's share of his suspicion.
 pub fn suspicion_overlay(notes: Notebook) -> Overlay {
   var overlay = Overlay {}
-  for place, count in notes.suspicions() {
-    if count > 0 {
-      overlay.captions[place] = words.share(count, notes.routes.size)
-    }
+  weights = notes.suspicions()
+  for place, weight in weights {
+    if weight > 0 { overlay.captions[place] = words.share(weight, weights.sum()) }
   }
 
   for clue in notes.clues {

@@ -1,5 +1,6 @@
-// A match of one or more nights: which map each is played on, and the score.
+// A match of one or more nights: which map each is played on, what Apollo remembers, and the score.
 import ./route { Route }
+import ./style { Style }
 import ./terrain { Place }
 
 pub type NightCount = Int where 1 <= it <= 9, "must be from 1 to 9"
@@ -19,6 +20,11 @@ pub fn Round.seed(self, first_seed: u64) -> u64 {
 
 // What a night's dawn showed to both players.
 pub data Outcome { trail: Route, searched: Place }
+
+// Apollo remembers every trail, whoever won.
+pub fn styles_shown(outcomes: [Outcome]) -> List<Style> {
+  outcomes.map(outcome => Style.of(outcome.trail))
+}
 
 pub data Score { hermes: Int, apollo: Int }
 

@@ -39,10 +39,10 @@ fn side_by_side(left: [Text], right: [Text]) -> Text {
     .join("\n")
 }
 
-// Apollo's thoughts in each hour are worked out again from his clues.
+// Apollo's thoughts in each hour are worked out again from his memory and his clues.
 fn timeline(game: Night) -> Text {
   var rows: List<List<Text>> = [["Hour", "Hermes", "Apollo found", "Routes", "Suspected", "Truth"]]
-  var notes = Notebook(game.land)
+  var notes = Notebook(game.land, game.notes.memory)
   for hour in 1..=last_hour {
     notes = notes.an_hour_later()
     clue = game.notes.clues.first_where(each => each.hour == hour)
@@ -86,7 +86,8 @@ fn brief(clue: Clue) -> Text {
 }
 
 fn suspicion_of(notes: Notebook, place: Place) -> Text {
-  "{name(place)} {words.share(notes.suspicions()[place], notes.routes.size)}"
+  weights = notes.suspicions()
+  "{name(place)} {words.share(weights[place], weights.sum())}"
 }
 
 fn reckoning(notes: Notebook) -> Text {

@@ -191,7 +191,8 @@ test "quitting or running out of input stops the whole match, with no result" wi
     typed = first_night + second_night
     printed = transcript("hermes --nights 3", typed + ["quit"] + third_night)
     expect printed.count("Score: ") == 2 and printed.ends_with(")\n")
-    expect match_lines(printed).last() == "=== Night 3 of 3 (seed 9) ==="
+    expect printed.contains("=== Night 3 of 3 (seed 9) ===")
+    expect match_lines(printed).last() == "Apollo remembers 1 early backward night."
 
     ended = run_command("hermes --seed 7 --nights 3", input: typed.join("\n"))
     expect ended.exit_code == 1 and ended.stdout == printed
@@ -221,5 +222,68 @@ test "the map of seed 0 follows that of the largest seed" with scenarios {
     expect printed.contains("\n=== Night 1 of 2 (seed 18446744073709551615) ===\n")
     expect after(printed, "\n=== Night 2 of 2 (seed 0) ===\n")
       .contains(chart.draw(terrain.generate(0), :wide).join("\n"))
+  })
+}
+
+// The routes, the suspect and the truth in an early hour of the first dawn table that's printed.
+fn table_row(printed: Str, hour: Int) -> Text {
+  after(printed, "Suspected").lines()[hour].words().list().last_items(5).join(" ")
+}
+
+test "Apollo remembers each dawn's style, and weighs the next night's routes by it" with scenarios {
+  set_time_limit(120s)
+  with_game(() => {
+    printed = transcript("hermes --nights 3", first_night + second_night + third_night)
+    expect match_lines(printed)
+        .filter(line => line.starts_with("===") or line.contains("remembers"))
+      == [
+        "=== Night 1 of 3 (seed 7) ===",
+        "=== Night 2 of 3 (seed 8) ===",
+        "Apollo remembers 1 early backward night.",
+        "=== Night 3 of 3 (seed 9) ===",
+        "Apollo remembers 1 early forward night.",
+        "Apollo remembers 1 early backward night.",
+      ]
+
+    second = after(printed, "=== Night 2")
+    expect table_row(second, 3) == "70 Ivy 11% Kestrel 6%"
+    expect table_row(second, 4) == "202 Ivy 23% Kestrel 12%"
+    expect table_row(after(printed, "=== Night 3"), 4) == "224 Sage 26% Olive 13%"
+
+    alone = run_command("hermes --seed 8", input: second_night.join("\n")).stdout
+    expect table_row(alone, 3) == table_row(second, 3)
+    expect table_row(alone, 4).starts_with("202 Thyme 9% ")
+  })
+}
+
+// The captions under some places, on the first wide chart that's printed.
+fn captions(printed: Str, places: [Str]) -> List<Text> {
+  lines = printed.lines()
+  places.map(place => {
+    row = lines.find_where(line => line.contains(place)) else panic("there's no chart")
+    middle = (lines[row].find_bytes(place) else panic("it was just found")) + place.size / 2
+    Text(lines[row + 1].pad_end(80)[middle - 3..middle + 4].trim())
+  })
+}
+
+const won_as_apollo: List<Str> = List.filled(6, "look meadow nettle") + ["search sage"]
+
+test "a player who is Apollo sees weights on his chart, and plain counts of routes" with scenarios {
+  set_time_limit(120s)
+  with_game(() => {
+    printed = transcript("apollo --nights 2", won_as_apollo + ["quit"])
+    expect match_lines(printed)[1..] == [
+      "Score: Hermes 0, Apollo 1.",
+      "=== Night 2 of 2 (seed 8) ===",
+      "Apollo remembers 1 late backward night.",
+    ]
+
+    places: List<Str> = ["Olive", "Yarrow", "Thyme", "Meadow"]
+    hour_5 = "Apollo lifts his torch. By now the herd could have taken 530 routes."
+    expect captions(after(after(printed, "=== Night 2"), hour_5), places)
+      == ["9%", "9%", "6%", "6%"]
+
+    alone = run_command("apollo --seed 8", input: "quit").stdout
+    expect captions(after(alone, hour_5), places) == ["8%", "8%", "8%", "5%"]
   })
 }

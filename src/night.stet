@@ -1,5 +1,6 @@
 // One game as it really is: the secret trail, the hoofprints that it has left, and what Apollo
 // has made of them.
+import ./memory { Memory }
 import ./notebook { Notebook }
 import ./route { Move, Order, Route, last_hour }
 import ./terrain { Footpath, Land }
@@ -44,11 +45,11 @@ spec fn is_print_of(print: Hoofprint, move: Move) -> Bool {
     }
 }
 
-pub fn Night.new(land: Land) -> Night {
+pub fn Night.new(land: Land, memory: Memory = Memory.empty()) -> Night {
   require Route.at_dusk().can_hide_by_dawn(land)
-  claim result.notes == Notebook(land)
+  claim result.notes == Notebook(land, memory)
 
-  Night { land, trail: Route.at_dusk(), ground: [], notes: Notebook(land) }
+  Night { land, trail: Route.at_dusk(), ground: [], notes: Notebook(land, memory) }
 }
 
 pub fn Night.is_dawn(self) -> Bool {

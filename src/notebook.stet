@@ -1,5 +1,6 @@
-// All that Apollo knows: the map, the hour, the clues that he has found, and every route that
-// they still allow. Nothing here can see the true trail.
+// All that Apollo knows: the map, his memory of earlier nights, the hour, the clues that he has
+// found, and every route that they still allow. Nothing here can see the true trail.
+import ./memory { Memory, Weight }
 import ./route { Hour, Order, Route, last_hour }
 import ./terrain { Land, Place, place_count }
 import ./tracks { Clue }
@@ -9,6 +10,7 @@ pub const first_look_hour = 5
 
 pub type Notebook {
   pub readonly land: Land,
+  pub readonly memory: Memory,
   pub readonly hour: Hour,
   pub readonly clues: List<Clue>,
   pub readonly routes: List<Route>,
@@ -22,11 +24,12 @@ pub type Notebook {
   // Apollo keeps no route that contradicts what he found.
   claim every candidate in @routes, clue in @clues { clue.allows(candidate) }
 
-pub fn Notebook.new(land: Land) -> Notebook {
+pub fn Notebook.new(land: Land, memory: Memory = Memory.empty()) -> Notebook {
   claim result.land == land and result.hour == 0 and result.clues.is_empty()
   claim result.routes.size == 1 and result.routes[0].moves.is_empty()
+  claim result.memory == memory
 
-  Notebook { land, hour: 0, clues: [], routes: [Route.at_dusk()] }
+  Notebook { land, memory, hour: 0, clues: [], routes: [Route.at_dusk()] }
 }
 
 pub fn Notebook.may_look(self) -> Bool {
@@ -40,6 +43,7 @@ pub fn Notebook.may_look(self) -> Bool {
 pub fn Notebook.an_hour_later(self) -> Notebook {
   require @hour < last_hour
   claim result.land == @land and result.hour == @hour + 1 and result.clues == @clues
+  claim result.memory == @memory
   claim every candidate in @routes, order: Order {
     if candidate.refusal(@land, order) is none { result.routes.has(candidate.after(order)) }
   }
@@ -51,7 +55,7 @@ pub fn Notebook.an_hour_later(self) -> Notebook {
 
   routes = @routes.flat_map(candidate => candidate.continuations(@land))
   proof branches_stay_apart(@routes, candidate => candidate.continuations(@land))
-  Notebook { land: copy @land, hour: @hour + 1, clues: copy @clues, routes }
+  Notebook { land: copy @land, memory: copy @memory, hour: @hour + 1, clues: copy @clues, routes }
 }
 
 // Two routes never branch into the same one, since each branch remembers where it came from.
@@ -71,15 +75,26 @@ proof fn branches_stay_apart(routes: [Route], branches: fn(Route) -> List<Route>
 pub fn Notebook.with_clue(self, clue: Clue) -> Notebook {
   require clue.hour == @hour
   claim result.land == @land and result.hour == @hour and result.clues == @clues + [clue]
+  claim result.memory == @memory
   claim every candidate in @routes { result.routes.has(candidate) == clue.allows(candidate) }
   claim every kept in result.routes { @routes.has(kept) }
 
   routes = @routes.filter(candidate => clue.allows(candidate))
-  Notebook { land: copy @land, hour: @hour, clues: copy @clues + [clue], routes }
+  Notebook {
+    land: copy @land,
+    memory: copy @memory,
+    hour: @hour,
+    clues: copy @clues + [clue],
+    routes,
+  }
 }
 
 pub spec fn Notebook.count_leading_to(self, place: Place) -> Int {
   @routes.count(candidate => candidate.place() == place)
+}
+
+pub spec fn Notebook.weight_leading_to(self, place: Place) -> Int {
+  @routes.sum(candidate => if candidate.place() == place { @memory.weight(candidate) } else { 0 })
 }
 
 pub fn Notebook.routes_to(self, place: Place) -> List<Route> {
@@ -89,13 +104,13 @@ pub fn Notebook.routes_to(self, place: Place) -> List<Route> {
   @routes.filter(candidate => candidate.place() == place)
 }
 
-// For each place, the number of routes that lead there.
-pub fn Notebook.suspicions(self) -> [Int; place_count] {
-  claim every place: Place { result[place] == @count_leading_to(place) }
+// For each place, the weight of the routes that lead there.
+pub fn Notebook.suspicions(self) -> [Weight; place_count] {
+  claim every place: Place { result[place] == @weight_leading_to(place) }
 
-  var counts = [0; place_count]
-  for candidate in @routes { counts[candidate.place()] += 1 }
-  counts
+  var weights: [Weight; place_count] = [0; place_count]
+  for candidate in @routes { weights[candidate.place()] += @memory.weight(candidate) }
+  weights
 }
 
 // The places that some route leads to, from the most suspected down. Ties are in map order.
@@ -104,9 +119,9 @@ pub fn Notebook.suspects(self) -> List<Place> {
   claim every candidate in @routes { result.has(candidate.place()) }
   claim every place in result { @count_leading_to(place) > 0 }
   claim every i in 0..result.size, j in 0..i {
-    @count_leading_to(result[j]) >= @count_leading_to(result[i])
+    @weight_leading_to(result[j]) >= @weight_leading_to(result[i])
   }
 
-  counts = @suspicions()
-  terrain.all_places().filter(place => counts[place] > 0).sorted_by(place => -counts[place])
+  weights = @suspicions()
+  terrain.all_places().filter(place => weights[place] > 0).sorted_by(place => -weights[place])
 }

@@ -7,6 +7,7 @@ import ./contest { NightCount, Outcome, Round }
 import ./dawn
 import ./guide
 import ./hermes { Hermes }
+import ./memory { Memory }
 import ./night { Night }
 import ./notebook { Notebook }
 import ./prompts
@@ -20,17 +21,27 @@ pub fn run_match(edit input: io.Reader, role: Role, seed: u64, nights: NightCoun
   for night in 1..=nights {
     round = Round { night, nights }
     night_seed = round.seed(seed)
-    if round.is_in_match() { Console.print(words.opening(round, night_seed)) }
+    land = terrain.generate(night_seed)
+    memory = Memory(land, contest.styles_shown(outcomes))
+    if round.is_in_match() {
+      Console.print(words.opening(round, night_seed, memory.styles))
+    }
 
-    outcomes.push(run(edit input, role, terrain.generate(night_seed), Hermes(night_seed), round))
+    outcomes.push(run(edit input, role, land, memory, Hermes(night_seed), round))
     if round.is_in_match() { Console.print(words.score(contest.score(outcomes))) }
   }
 
   if nights > 1 { Console.print(words.match_result(contest.score(outcomes))) }
 }
 
-fn run(edit input: io.Reader, role: Role, land: Land, opponent: Hermes, round: Round) -> Outcome
-    uses Console, Stdin, files.read {
+fn run(
+  edit input: io.Reader,
+  role: Role,
+  land: Land,
+  memory: Memory,
+  opponent: Hermes,
+  round: Round,
+) -> Outcome uses Console, Stdin, files.read {
   // The computer's Apollo chooses each look, and his search, from his notebook alone.
   claim before Night.look(game, path) {
     role == :apollo or last apollo.choose_path(game.notes) returned path
@@ -51,9 +62,9 @@ fn run(edit input: io.Reader, role: Role, land: Land, opponent: Hermes, round: R
   claim before dawn.report(game, _) { game.is_dawn() and not game.notes.may_look() }
 
   // Nothing touches the night between turns, to slip Apollo a clue or to move the herd.
-  claim before hermes_turn(_, _, game, _) { is_as_left(game, land) }
-  claim before apollo_turn(_, _, game) { is_as_left(game, land) }
-  claim before end_night(_, _, game) { is_as_left(game, land) }
+  claim before hermes_turn(_, _, game, _) { is_as_left(game, land, memory) }
+  claim before apollo_turn(_, _, game) { is_as_left(game, land, memory) }
+  claim before end_night(_, _, game) { is_as_left(game, land, memory) }
 
   // A player who is Apollo is shown nothing secret. Only these four print: the first has no night
   // to see, and each of the others claims all that it shows him.
@@ -73,11 +84,11 @@ fn run(edit input: io.Reader, role: Role, land: Land, opponent: Hermes, round: R
   claim fails == (hermes_turn failed _ or apollo_turn failed _ or end_night failed _)
 
   introduce(role, land, round)
-  var game = Night(land), thief = copy opponent
+  var game = Night(land, memory), thief = copy opponent
   while not game.is_dawn() {
     // Each time around is one hour, and leaves no look untaken.
     invariant not game.notes.may_look() and game.trail.hour == hermes_turn.calls.size
-    invariant is_as_left(game, land)
+    invariant is_as_left(game, land, memory)
 
     hermes_turn(edit input, role, edit game, edit thief)
     if game.notes.may_look() { apollo_turn(edit input, role, edit game) }
@@ -87,9 +98,9 @@ fn run(edit input: io.Reader, role: Role, land: Land, opponent: Hermes, round: R
 }
 
 // The night is just as the latest turn left it, or as it was at dusk if there has been none.
-spec fn is_as_left(game: Night, land: Land) -> Bool {
+spec fn is_as_left(game: Night, land: Land, memory: Memory) -> Bool {
   if game.notes.hour == 0 {
-    game.notes == Notebook(land)
+    game.notes == Notebook(land, memory)
   } else if game.notes.hour < 5 or game.notes.may_look() {
     last hermes_turn(_, _, left, _) returned _ and game == left
   } else {

@@ -53,7 +53,10 @@ test "in a real game, the computer's Apollo looks and searches where his noteboo
 fn against_hermes() -> u8 {
   seed = Env.args()[0].to_u64() else panic("expected a seed")
   var input = io.stdin()
-  _ = run(edit input, :apollo, sample_land(), Hermes(seed), Round {}) catch _ { return 1 }
+  _ = run(edit input, :apollo, sample_land(), Memory.empty(), Hermes(seed), Round {}) catch _ {
+    return 1
+  }
+
   0
 }
 

@@ -1,19 +1,21 @@
 // Puts moves, clues, suspicions and scores into words.
 import ./contest { Round, Score }
+import ./memory { Weight }
 import ./notebook { Notebook }
 import ./route { Gait, Move, Refusal, Route, last_hour }
+import ./style { Style }
 import ./terrain { Land, Place, initial, name }
 import ./tracks { Clue }
 
 const routes_listed = 12
 
 // A whole percentage that never rounds a chance away, or up to a certainty.
-pub fn share(count: Int, total: Int) -> Text {
-  require 0 <= count <= total and total > 0
+pub fn share(weight: Weight, total: Weight) -> Text {
+  require 0 <= weight <= total and total > 0
 
-  percent = (count * 100 + total / 2) / total
-  if percent == 0 and count > 0 { return "<1%" }
-  if percent == 100 and count < total { return ">99%" }
+  percent = (weight * 100 + total / 2) / total
+  if percent == 0 and weight > 0 { return "<1%" }
+  if percent == 100 and weight < total { return ">99%" }
   "{percent}%"
 }
 
@@ -78,10 +80,10 @@ pub fn clue(found: Clue) -> Text {
 pub fn inspection(found: Clue) -> Text { "Apollo inspects {clue(found)}." }
 
 pub fn suspicion(notes: Notebook) -> Text {
-  counts = notes.suspicions()
+  weights = notes.suspicions()
   leaders = notes.suspects()
     .first_items(3)
-    .map(place => "{name(place)} {share(counts[place], notes.routes.size)}")
+    .map(place => "{name(place)} {share(weights[place], weights.sum())}")
   "{route_count(notes.routes.size)} left. Most suspected: {leaders.join(", ")}."
 }
 
@@ -125,9 +127,17 @@ pub fn verdict(trail: Route, searched: Place) -> Text {
 }
 
 // The rules end with a blank line, so the first night needs none before it.
-pub fn opening(round: Round, seed: u64) -> Text {
+pub fn opening(round: Round, seed: u64, remembered: [Style]) -> Text {
   gap = if round.night > 1 { "\n" } else { "" }
-  "{gap}=== Night {round.night} of {round.nights} (seed {seed}) ==="
+  var text = "{gap}=== Night {round.night} of {round.nights} (seed {seed}) ==="
+  for style in Style.all {
+    count = remembered.count(each => each == style)
+    if count > 0 {
+      text.add("\nApollo remembers {count.with_noun("{style.phrase} night")}.")
+    }
+  }
+
+  text
 }
 
 pub fn score(points: Score) -> Text { "Score: Hermes {points.hermes}, Apollo {points.apollo}." }

@@ -72,3 +72,22 @@ test match_result {
   Score { hermes: 0, apollo: 2 } => "Apollo takes the match."
   Score { hermes: 4, apollo: 4 } => "The match is drawn."
 }
+
+test "a night opens with the styles that Apollo remembers, in their own order" {
+  remembered: List<Style> = [
+    :late_backward,
+    :late_forward,
+    :midway_backward,
+    :early_forward,
+    :midway_forward,
+    :early_forward,
+  ]
+  expect opening(Round { night: 7, nights: 9 }, 13, remembered).trim().lines() == [
+    "=== Night 7 of 9 (seed 13) ===",
+    "Apollo remembers 2 early forward nights.",
+    "Apollo remembers 1 midway forward night.",
+    "Apollo remembers 1 midway backward night.",
+    "Apollo remembers 1 late forward night.",
+    "Apollo remembers 1 late backward night.",
+  ]
+}
