@@ -1,5 +1,6 @@
 import ./fixtures { at, back, between, night_after, play_out, walk }
 import ./route { Order }
+import ./style { Style }
 
 test "two different trails get the same looks until one shows a difference" {
   var north = night_after([walk('H'), walk('C'), walk('B'), walk('A')])
@@ -62,4 +63,42 @@ test "of the caves that the most routes lead to, he searches the first in the al
 
   expect game.notes.routes_to(at('A')).size == game.notes.routes_to(at('G')).size
   expect choose_cave(game.notes) == at('A')
+}
+
+// Hermes walks to Olive and hides there. Returns the cave that Apollo searches.
+fn search_after_dull_night(remembered: [Style]) -> Place {
+  var game = night_after([walk('N'), walk('O'), :wait, :wait], remembered)
+  while not game.is_dawn() {
+    game.pass_hour(:wait)
+    _ = game.look(choose_path(game.notes))
+  }
+
+  choose_cave(game.notes)
+}
+
+test "he looks for the habit that he remembers, and finds the herd" {
+  expect search_after_dull_night([]) != at('O')
+  expect search_after_dull_night([:early_forward]) == at('O')
+}
+
+test "he searches the cave with the most weight, even if more routes lead to another" {
+  var game = night_after([walk('N'), walk('O'), :wait, :wait], [:early_forward])
+  while not game.is_dawn() {
+    game.pass_hour(:wait)
+    _ = game.look(if game.notes.hour == 5 { between('M', 'N') } else { between('A', 'B') })
+  }
+
+  notes = game.notes
+  searched = choose_cave(notes)
+  expect notes.land.caves.any(cave => notes.routes_to(cave).size > notes.routes_to(searched).size)
+  expect notes.suspicions()[searched] == notes.suspicions().max()
+}
+
+test "he can choose with every style remembered, when squared weights outgrow an i128" {
+  set_time_limit(120s)
+  game =
+    night_after([walk('N'), walk('O')] + List.filled(8, Order.wait), Style.all + Style.all[..2])
+  total = game.notes.suspicions().sum()
+  expect total.checked_mul(total) is none
+  expect game.land.paths.has(choose_path(game.notes))
 }

@@ -1,8 +1,10 @@
 // Helpers that the tests share.
 import ./apollo
 import ./hermes { Hermes }
+import ./memory { Memory }
 import ./night { Night }
 import ./route { Order, Route }
+import ./style { Style }
 import ./terrain { Footpath, Land, Place, path_between }
 
 pub fn at(initial: Char) -> Place { Place(Int(initial) - Int('A')) }
@@ -34,8 +36,8 @@ pub fn route_of(orders: [Order]) -> Route {
   made
 }
 
-pub fn night_after(orders: [Order]) -> Night {
-  var game = Night(sample_land())
+pub fn night_after(orders: [Order], remembered: [Style] = []) -> Night {
+  var game = Night(sample_land(), Memory(sample_land(), remembered))
   for order in orders { game.pass_hour(order) }
   game
 }

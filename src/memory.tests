@@ -36,7 +36,7 @@ test "weights have room for the longest match on any map" {
       weights = share_votes(counts, List.filled(8, style))
       total = Style.all.sum(each => weights[Int(each)] * counts[Int(each)])
 
-      // Working out a percentage multiplies a weight by 100.
+      // A percentage multiplies a weight by 100, and the computer's Apollo by 1,000.
       expect total < i128.max_value() / 1000
     }
   }
