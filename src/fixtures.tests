@@ -54,9 +54,9 @@ pub fn play_out(seed: Int) -> Night {
 }
 
 // The whole trail that the computer's Hermes takes on the seed's map.
-pub fn trail_for(seed: u64) -> Route {
+pub fn trail_for(seed: u64, night: Int = 1) -> Route {
   land = terrain.generate(seed)
-  var thief = Hermes(seed), trail = Route.at_dusk()
+  var thief = Hermes.for_night(night, seed, land), trail = Route.at_dusk()
   while trail.hour < route.last_hour { trail = trail.after(thief.choose_order(land, trail)) }
   trail
 }

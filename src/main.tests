@@ -2,6 +2,7 @@
 import server/scenarios { run_command }
 import ./terrain
 import ./chart
+import ./fixtures
 
 const single_night: [u8] = embed "../test/watch-7.txt"
 
@@ -285,5 +286,40 @@ test "a player who is Apollo sees weights on his chart, and plain counts of rout
 
     alone = run_command("apollo --seed 8", input: "quit").stdout
     expect captions(after(alone, hour_5), places) == ["8%", "8%", "8%", "5%"]
+  })
+}
+
+// The column of the second dawn's table that says what Hermes did.
+fn second_trail(printed: Str) -> List<Text> {
+  after(after(printed, "=== Night 2"), "Suspected").lines()[1..=10].map(line => Text(line[6..19]))
+}
+
+test "the computer's second trail is the same however Apollo plays, and the match is decided"
+    with scenarios {
+  set_time_limit(120s)
+  (look, is_right) = each(("look meadow nettle", true), ("look meadow reed", false))
+  with_game(() => {
+    cave = fixtures.trail_for(8, night: 2).place()
+    other = terrain.generate(8).caves.first_where(each => each != cave) else panic("one cave")
+    search = "search {terrain.name(if is_right { cave } else { other })}"
+    printed = transcript("apollo --nights 2", won_as_apollo + List.filled(6, look) + [search[..]])
+    expect second_trail(printed) == second_trail(transcript("watch --nights 2", []))
+    expect printed.ends_with(
+      if is_right {
+        "Apollo wins!\nScore: Hermes 0, Apollo 2.\nApollo takes the match.\n"
+      } else {
+        "Hermes wins!\nScore: Hermes 1, Apollo 1.\nThe match is drawn.\n"
+      }
+    )
+  })
+}
+
+test "nor does it depend on who won the first night, or on the length of the match" with scenarios {
+  set_time_limit(120s)
+  with_game(() => {
+    search = "search {terrain.name(terrain.generate(8).caves[0])}"
+    typed = six_looks[..] + ["search olive"] + won_as_apollo[..6] + [search[..], "quit"]
+    expect second_trail(transcript("apollo --nights 9", typed))
+      == second_trail(transcript("watch --nights 2", []))
   })
 }

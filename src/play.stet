@@ -27,7 +27,8 @@ pub fn run_match(edit input: io.Reader, role: Role, seed: u64, nights: NightCoun
       Console.print(words.opening(round, night_seed, memory.styles))
     }
 
-    outcomes.push(run(edit input, role, land, memory, Hermes(night_seed), round))
+    opponent = Hermes.for_night(night, night_seed, land)
+    outcomes.push(run(edit input, role, land, memory, opponent, round))
     if round.is_in_match() { Console.print(words.score(contest.score(outcomes))) }
   }
 
