@@ -1,5 +1,6 @@
 // The rules and the commands, as the player is told them.
 import ./command { Mistake }
+import ./contest { Round }
 
 pub const rules = """
   Hermes is one day old, and has stolen Apollo's cattle from the Meadow. He has
@@ -13,7 +14,7 @@ pub const rules = """
   - At dawn he searches one cave, and wins if the herd is in it.
   """
 
-pub const hermes_commands = """
+const hermes_commands = """
   You are Hermes. A place's initial will do for its name.
     walk PLACE      (or w) drive the herd forward, in one hour
     back PLACE      (or b) drive it backward, in two
@@ -21,18 +22,36 @@ pub const hermes_commands = """
     routes [PLACE]  (or r) list the routes that Apollo thinks possible
     map, help, quit
   The map shows your trail, >> forward and ~> backward, and the herd as *.
-  A percentage is the share of Apollo's possible routes that lead to a place.
   """
 
-pub const apollo_commands = """
+const apollo_commands = """
   You are Apollo. A place's initial will do for its name.
     look PLACE PLACE   (or l) inspect the path between two neighbors
     search CAVE        (or s) at dawn, go in after the herd
     routes [PLACE]     (or r) list the routes that the tracks still allow
     map, help, quit
   The map shows the prints that you've found as >>, and bare paths as x.
-  A percentage is the share of the possible routes that lead to a place.
   """
+
+const styles_and_weights = """
+  Every route has a style. It's early if the herd's first hour in hiding is hour
+  5 or before, midway if that's hour 6 or 7, and otherwise, or until then, late.
+  It's also forward, or backward once it has a backward stretch.
+  In each hour, one vote is shared among all the routes that Hermes could have
+  taken, and each earlier night's trail adds a vote for the routes of its style.
+  A route that a clue rules out takes its weight away with it.
+  A percentage is a place's share of the weight that's left.
+  """
+
+pub fn hermes_help(round: Round) -> Text {
+  if round.is_in_match() { return "{hermes_commands}\n{styles_and_weights}" }
+  "{hermes_commands}\nA percentage is the share of Apollo's possible routes that lead to a place."
+}
+
+pub fn apollo_help(round: Round) -> Text {
+  if round.is_in_match() { return "{apollo_commands}\n{styles_and_weights}" }
+  "{apollo_commands}\nA percentage is the share of the possible routes that lead to a place."
+}
 
 pub const dawn_heading = "\n== Dawn =="
 

@@ -323,3 +323,17 @@ test "nor does it depend on who won the first night, or on the length of the mat
       == second_trail(transcript("watch --nights 2", []))
   })
 }
+
+test "in a match, and only then, help explains styles and weights" with scenarios {
+  role = each("hermes", "apollo")
+  nights = each(1, 2)
+  with_game(() => {
+    help = after(transcript("{role} --nights {nights}", ["help", "quit"]), "== Hour 1 ")
+    for phrase in ["early", "midway", "late", "share of the weight that's left"] {
+      expect help.contains(phrase) == (nights > 1)
+    }
+
+    expect help.contains("possible routes that lead to a place.\n") == (nights == 1)
+    expect help.contains("map, help, quit\n")
+  })
+}

@@ -73,14 +73,17 @@ fn run(
   claim never uses Console.line
   claim never uses Stdin except [prompts.ask_order, prompts.ask_path, prompts.ask_cave]
 
-  // Nor can the trail decide which of them is called, or for which role.
-  claim before introduce(played, _, _) { played == role and Night.new never called }
-  claim before hermes_turn(_, played, game, _) {
-    played == role and game.trail.hour == hermes_turn.calls.size
+  // Nor can the trail decide which of them is called, or for which role and round.
+  claim before introduce(played, _, told) {
+    played == role and told == round and Night.new never called
   }
 
-  claim before apollo_turn(_, played, _) { played == role }
-  claim before end_night(_, played, _) { played == role }
+  claim before hermes_turn(_, played, game, _, told) {
+    played == role and told == round and game.trail.hour == hermes_turn.calls.size
+  }
+
+  claim before apollo_turn(_, played, _, told) { played == role and told == round }
+  claim before end_night(_, played, _, told) { played == role and told == round }
   claim if succeeds { end_night.calls.size == 1 }
   claim fails == (hermes_turn failed _ or apollo_turn failed _ or end_night failed _)
 
@@ -91,11 +94,11 @@ fn run(
     invariant not game.notes.may_look() and game.trail.hour == hermes_turn.calls.size
     invariant is_as_left(game, land, memory)
 
-    hermes_turn(edit input, role, edit game, edit thief)
-    if game.notes.may_look() { apollo_turn(edit input, role, edit game) }
+    hermes_turn(edit input, role, edit game, edit thief, round)
+    if game.notes.may_look() { apollo_turn(edit input, role, edit game, round) }
   }
 
-  end_night(edit input, role, game)
+  end_night(edit input, role, game, round)
 }
 
 // The night is just as the latest turn left it, or as it was at dusk if there has been none.
@@ -120,12 +123,18 @@ fn introduce(role: Role, land: Land, round: Round) {
   match role {
     :watch => Console.print(chart.draw(land, :wide).join("\n"))
     _ if round.night > 1 => {}
-    :hermes => Console.print(guide.hermes_commands)
-    :apollo => Console.print(guide.apollo_commands)
+    :hermes => Console.print(guide.hermes_help(round))
+    :apollo => Console.print(guide.apollo_help(round))
   }
 }
 
-fn hermes_turn(edit input: io.Reader, role: Role, edit game: Night, edit thief: Hermes) {
+fn hermes_turn(
+  edit input: io.Reader,
+  role: Role,
+  edit game: Night,
+  edit thief: Hermes,
+  round: Round,
+) {
   proved require not game.is_dawn()
   claim if succeeds { game.trail.hour == (old game).trail.hour + 1 }
   claim if succeeds { game.notes == (old game).notes.an_hour_later() }
@@ -152,7 +161,7 @@ fn hermes_turn(edit input: io.Reader, role: Role, edit game: Night, edit thief: 
 
   // A herd that's under way or hidden can only wait, so the player isn't asked.
   order = if role == :hermes and game.trail.stage() == :ready {
-    prompts.ask_order(edit input, game)
+    prompts.ask_order(edit input, game, round)
   } else {
     thief.choose_order(game.land, game.trail)
   }
@@ -164,7 +173,7 @@ fn hermes_turn(edit input: io.Reader, role: Role, edit game: Night, edit thief: 
   )
 }
 
-fn apollo_turn(edit input: io.Reader, role: Role, edit game: Night) {
+fn apollo_turn(edit input: io.Reader, role: Role, edit game: Night, round: Round) {
   proved require game.notes.may_look()
   claim if succeeds { not game.notes.may_look() and game.trail == (old game).trail }
 
@@ -172,11 +181,12 @@ fn apollo_turn(edit input: io.Reader, role: Role, edit game: Night) {
   claim before Night.look(inspected, _) { inspected == old game }
   claim if succeeds { last Night.look(left, _) returned _ and game == left }
 
-  // A player who is Apollo is asked once, by a prompt that has only his notebook. Then he's told
+  // A player who is Apollo is asked once, by a prompt that has only his notebook and the round.
+  // Then he's told
   // what's on the path that he chose, and what his notebook makes of it.
   claim if role == :apollo { prompts.ask_path.calls.size == 1 }
-  claim before prompts.ask_path(_, notes) {
-    notes == (old game).notes and Console.print never called
+  claim before prompts.ask_path(_, notes, told) {
+    notes == (old game).notes and told == round and Console.print never called
   }
 
   claim after prompts.ask_path failed _ { fails and Console.print never called }
@@ -188,7 +198,7 @@ fn apollo_turn(edit input: io.Reader, role: Role, edit game: Night) {
   }
 
   path = if role == :apollo {
-    prompts.ask_path(edit input, game.notes)
+    prompts.ask_path(edit input, game.notes, round)
   } else {
     apollo.choose_path(game.notes)
   }
@@ -198,14 +208,14 @@ fn apollo_turn(edit input: io.Reader, role: Role, edit game: Night) {
   Console.print(words.suspicion(game.notes))
 }
 
-fn end_night(edit input: io.Reader, role: Role, game: Night) -> Outcome {
+fn end_night(edit input: io.Reader, role: Role, game: Night, round: Round) -> Outcome {
   claim before dawn.report(reported, _) { reported == game }
 
   // A player who is Apollo sees the report only once he has chosen a cave, and it's that cave which
   // is searched.
   claim if role == :apollo { prompts.ask_cave.calls.size == 1 }
-  claim before prompts.ask_cave(_, notes) {
-    notes == game.notes and has_printed([guide.dawn_heading])
+  claim before prompts.ask_cave(_, notes, told) {
+    notes == game.notes and told == round and has_printed([guide.dawn_heading])
   }
 
   claim after prompts.ask_cave failed _ { fails and Console.print never called }
@@ -215,7 +225,7 @@ fn end_night(edit input: io.Reader, role: Role, game: Night) -> Outcome {
 
   Console.print(guide.dawn_heading)
   searched = if role == :apollo {
-    prompts.ask_cave(edit input, game.notes)
+    prompts.ask_cave(edit input, game.notes, round)
   } else {
     apollo.choose_cave(game.notes)
   }

@@ -90,14 +90,14 @@ fn printed_from_clues(land: Land, clues: [Clue], typed: [Text]) -> List<Text> {
       Console.print(words.unseen_hour(notes))
 
       clue = clues.first_where(each => each.hour == hour) else continue
-      expect prompts.ask_path(edit input, notes) == clue.path
+      expect prompts.ask_path(edit input, notes, Round {}) == clue.path
       notes = notes.with_clue(clue)
       Console.print("Apollo inspects {words.clue(clue)}.")
       Console.print(words.suspicion(notes))
     }
 
     Console.print("\n== Dawn ==")
-    _ = prompts.ask_cave(edit input, notes)
+    _ = prompts.ask_cave(edit input, notes, Round {})
   }
 
   screen.printed

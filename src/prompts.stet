@@ -2,6 +2,7 @@
 import io
 import ./chart
 import ./command { Command, Role }
+import ./contest { Round }
 import ./guide
 import ./night { Night }
 import ./notebook { Notebook }
@@ -20,7 +21,7 @@ pub fn ask_role(edit input: io.Reader) -> Role {
   }
 }
 
-pub fn ask_order(edit input: io.Reader, game: Night) -> Order {
+pub fn ask_order(edit input: io.Reader, game: Night, round: Round) -> Order {
   claim if succeeds { game.trail.refusal(game.land, result) is none }
 
   // The order is the one that he typed, and he's never asked again after one that's allowed.
@@ -37,7 +38,7 @@ pub fn ask_order(edit input: io.Reader, game: Night) -> Order {
   question = words.choices(game.land, game.trail)
   Console.print(picture)
   loop {
-    order: Order = match ask(edit input, question, game.notes, picture, guide.hermes_commands) {
+    order: Order = match ask(edit input, question, game.notes, picture, guide.hermes_help(round)) {
       :drive(to, gait) => :drive(to, gait)
       :hide => :wait
       else => {
@@ -58,7 +59,7 @@ spec fn means(typed: Command, order: Order) -> Bool {
   }
 }
 
-pub fn ask_path(edit input: io.Reader, notes: Notebook) -> Footpath {
+pub fn ask_path(edit input: io.Reader, notes: Notebook, round: Round) -> Footpath {
   claim if succeeds { notes.land.paths.has(result) }
 
   // He inspects the first path on the map that he names.
@@ -71,7 +72,7 @@ pub fn ask_path(edit input: io.Reader, notes: Notebook) -> Footpath {
   question = "Which path will you inspect? (look PLACE PLACE)"
   Console.print(picture)
   loop {
-    match ask(edit input, question, notes, picture, guide.apollo_commands) {
+    match ask(edit input, question, notes, picture, guide.apollo_help(round)) {
       :look(path) if notes.land.paths.has(path) => return path
       :look(path) => Console.print("No path joins {name(path.low)} and {name(path.high)}.")
       else => Console.print(guide.not_now)
@@ -79,7 +80,7 @@ pub fn ask_path(edit input: io.Reader, notes: Notebook) -> Footpath {
   }
 }
 
-pub fn ask_cave(edit input: io.Reader, notes: Notebook) -> Place {
+pub fn ask_cave(edit input: io.Reader, notes: Notebook, round: Round) -> Place {
   claim if succeeds { notes.land.has_cave(result) }
 
   // He searches the first cave that he names.
@@ -93,7 +94,7 @@ pub fn ask_cave(edit input: io.Reader, notes: Notebook) -> Place {
     "Which cave will you search? (search {notes.land.caves.map(terrain.initial).join("/")})"
   Console.print(picture)
   loop {
-    match ask(edit input, question, notes, picture, guide.apollo_commands) {
+    match ask(edit input, question, notes, picture, guide.apollo_help(round)) {
       :search(place) if notes.land.has_cave(place) => return place
       :search(place) => Console.print("{name(place)} is a pasture, and the herd is in a cave.")
       else => Console.print(guide.not_now)

@@ -26,6 +26,13 @@ done
 grep -q 'one of the [0-9]*,[0-9]* routes' game || fail "expected thousands of routes"
 if grep '.\{81\}' game; then fail "a list of routes was too wide"; fi
 
+# The longest match is played out, and its help fits too.
+"$PROGRAM" watch --seed 18446744073709551611 --nights 9 > game
+[ "$(grep -c '^Score: ' game)" = 9 ] || fail "expected nine scores"
+tail -n 1 game | grep -q 'takes the match.$' || fail "the match had no winner"
+printf 'help\nquit\n' | "$PROGRAM" apollo --seed 7 --nights 2 | sed -n '/^=== Night/,$p' >> game
+if grep '.\{81\}' game; then fail "a match printed a line that's too wide"; fi
+
 # A huge line and bytes that aren't text are only mistakes.
 { head -c 20000000 /dev/zero; printf '\n\377\376\nwalk n\r\nwalk o\nhide'; } \
   | "$PROGRAM" hermes --seed 7 > game
