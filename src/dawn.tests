@@ -1,6 +1,8 @@
 import random
 import ./fixtures { at, back, between, night_after, walk }
+import ./memory { Memory }
 import ./route { Gait, Move }
+import ./style { Style }
 
 const expected: [u8] = embed "../test/dawn.txt"
 
@@ -22,8 +24,9 @@ test "the report sets the true trail beside Apollo's suspicions, hour by hour" {
 }
 
 // Plays a night at random, and returns how it stood at the end of each hour.
-fn random_hours(seed: u64) -> List<Night> {
-  var rng = random.new(seed), game = Night(terrain.generate(seed)), hours = List<Night>()
+fn random_hours(seed: u64, remembered: [Style] = []) -> List<Night> {
+  land = terrain.generate(seed)
+  var rng = random.new(seed), game = Night(land, Memory(land, remembered)), hours = List<Night>()
   while not game.is_dawn() {
     game.pass_hour(rng.choice(game.trail.legal_orders(game.land)) else panic("Hermes is stuck"))
     if game.notes.may_look() {
@@ -98,6 +101,27 @@ test "each row of the table has what Apollo really thought in that hour" (seed: 
     expect count.replace(",", "") == "{notes.routes.size}"
     for (cell, place) in [(suspected, notes.suspects()[0]), (truth, hours[i].trail.place())] {
       expect cell == "{name(place)} {words.share(notes.routes_to(place).size, notes.routes.size)}"
+    }
+  }
+}
+
+test "so it does on a later night, and the line after a look agrees with it" (
+  seed: u64,
+  remembered: [Style; 3],
+) {
+  set_time_limit(120s)
+  hours = random_hours(seed, remembered)
+  printed = report(hours[9], searched: hours[9].land.caves[0])
+  for i, cells in table_rows(printed) {
+    notes = hours[i].notes
+    [count, suspected, truth] = cells.last_items(3) else panic("the row is too short")
+    expect count.replace(",", "") == "{notes.routes.size}"
+    expect words.suspicion(notes).contains(" left. Most suspected: {suspected}")
+
+    total = notes.routes.sum(candidate => notes.memory.weight(candidate))
+    for (cell, place) in [(suspected, notes.suspects()[0]), (truth, hours[i].trail.place())] {
+      weight = notes.routes_to(place).sum(candidate => notes.memory.weight(candidate))
+      expect cell == "{name(place)} {words.share(weight, total)}"
     }
   }
 }

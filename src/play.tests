@@ -3,6 +3,7 @@ import server/scenarios { run_command }
 import ./fixtures { sample_land }
 import ./notebook { Notebook }
 import ./route
+import ./style { Style }
 import ./terrain { Footpath, name }
 import ./tracks { Clue }
 
@@ -14,11 +15,11 @@ Screen is Console {
 }
 
 // Plays a whole game on the seed's map, and returns each text that was printed.
-fn printed_by_run(role: Role, seed: u64, typed: [Text]) -> List<Text> {
+fn printed_by_run(role: Role, seed: u64, typed: [Text], nights: NightCount = 1) -> List<Text> {
   var screen = Screen {}
   with Console = edit screen, Stdin = FakeStdin.new(typed.join("\n")) {
     var input = io.stdin()
-    run_match(edit input, role, seed, nights: 1)
+    run_match(edit input, role, seed, nights)
   }
 
   screen.printed
@@ -79,25 +80,25 @@ test "until dawn, trails that give Apollo the same clues show him the same text"
 }
 
 // All that Apollo should be shown before the report. There's no herd here to give away.
-fn printed_from_clues(land: Land, clues: [Clue], typed: [Text]) -> List<Text> {
-  var screen = Screen {}, notes = Notebook(land)
+fn printed_from_clues(dusk: Notebook, clues: [Clue], typed: [Text], round: Round) -> List<Text> {
+  var screen = Screen {}, notes = copy dusk
   with Console = edit screen, Stdin = FakeStdin.new(typed.join("\n")) {
     var input = io.stdin()
-    introduce(:apollo, land, Round {})
+    introduce(:apollo, dusk.land, round)
     for hour in 1..=10 {
       Console.print("\n== Hour {hour} of 10 ==")
       notes = notes.an_hour_later()
       Console.print(words.unseen_hour(notes))
 
       clue = clues.first_where(each => each.hour == hour) else continue
-      expect prompts.ask_path(edit input, notes, Round {}) == clue.path
+      expect prompts.ask_path(edit input, notes, round) == clue.path
       notes = notes.with_clue(clue)
       Console.print("Apollo inspects {words.clue(clue)}.")
       Console.print(words.suspicion(notes))
     }
 
     Console.print("\n== Dawn ==")
-    _ = prompts.ask_cave(edit input, notes, Round {})
+    _ = prompts.ask_cave(edit input, notes, round)
   }
 
   screen.printed
@@ -126,10 +127,15 @@ fn idle_commands(game: Night) -> List<Text> {
   ["routes", "routes {here}", "map", "help", "look {here} {here}", "walk {here}", "hide", "moo"]
 }
 
-// Plays Apollo with these looks, and returns the night as it really was.
-fn expect_nothing_secret_shown(seed: u64, aims: [Aim; 6]) -> Night {
-  var game = Night(terrain.generate(seed)), thief = Hermes(seed), typed = List<Text>()
-  whole_trail = fixtures.trail_for(seed)
+// A night as it really was, what Apollo typed, and all that he should have been shown.
+data Rehearsal { game: Night, typed: List<Text>, shown: List<Text> }
+
+fn rehearse(seed: u64, aims: [Aim; 6], round: Round, remembered: [Style]) -> Rehearsal {
+  land = terrain.generate(seed)
+  dusk = Notebook(land, Memory(land, remembered))
+  var game = Night(land, dusk.memory), thief = Hermes.for_night(round.night, seed, land)
+  var typed = List<Text>()
+  whole_trail = fixtures.trail_for(seed, round.night)
   for hour in 1..=10 {
     game.pass_hour(thief.choose_order(game.land, game.trail))
     if hour < 5 { continue }
@@ -143,9 +149,15 @@ fn expect_nothing_secret_shown(seed: u64, aims: [Aim; 6]) -> Night {
   searched = game.land.caves[Int(seed % 8)]
   typed += idle_commands(game)
   typed.extend(["search meadow", "search {name(searched)}"])
-  expect printed_by_run(:apollo, seed, typed)
-    == printed_from_clues(game.land, game.notes.clues, typed) + [dawn.report(game, searched)]
-  game
+  shown = printed_from_clues(dusk, game.notes.clues, typed, round) + [dawn.report(game, searched)]
+  Rehearsal { game, typed, shown }
+}
+
+// Plays Apollo with these looks, and returns the night as it really was.
+fn expect_nothing_secret_shown(seed: u64, aims: [Aim; 6]) -> Night {
+  night = rehearse(seed, aims, Round {}, [])
+  expect printed_by_run(:apollo, seed, night.typed) == night.shown
+  night.game
 }
 
 test "whatever Apollo types, all that he's shown before the report follows from his clues" {
@@ -170,4 +182,25 @@ test "the same holds for a trail of any length" {
 test "the same holds on any map, with any mix of looks" (seed: u64, aims: [Aim; 6]) {
   set_time_limit(120s)
   _ = expect_nothing_secret_shown(seed, aims)
+}
+
+test "in a match, all that he's shown follows from his clues and the earlier dawns" (
+  first_seed: u64,
+  aims: [Aim; 6],
+) {
+  set_time_limit(120s)
+  var typed = List<Text>(), shown = List<Text>(), remembered = List<Style>(), found = 0
+  for night in 1..=3 {
+    (seed, round) = (first_seed +% u64(night - 1), Round { night, nights: 3 })
+    played = rehearse(seed, aims, round, remembered)
+    if played.shown[played.shown.size - 1].ends_with("Apollo wins!") { found += 1 }
+    typed += played.typed
+    shown.push(words.opening(round, seed, remembered))
+    shown += played.shown
+    shown.push("Score: Hermes {night - found}, Apollo {found}.")
+    remembered.push(Style.of(played.game.trail))
+  }
+
+  shown.push("{if found >= 2 { "Apollo" } else { "Hermes" }} takes the match.")
+  expect printed_by_run(:apollo, first_seed, typed, nights: 3) == shown
 }
