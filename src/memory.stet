@@ -1,6 +1,6 @@
 // What Apollo remembers of a match's earlier dawns, and the weight that it gives each route
 // tonight.
-import ./route { Hour, Route, last_hour }
+import ./route { Route, last_hour }
 import ./style { Style, style_count }
 import ./terrain { Land }
 
@@ -42,6 +42,12 @@ pub fn Memory.weight(self, candidate: Route) -> Weight {
 
 // The number of routes of each style.
 fn census(routes: [Route]) -> [Size; style_count] {
+  claim every style: Style {
+    result[Int(style)] == routes.count(candidate => Style.of(candidate) == style)
+  }
+
+  claim result.sum() == routes.size
+
   var counts: [Size; style_count] = [0; style_count]
   for candidate in routes { counts[Int(Style.of(candidate))] += 1 }
   counts
@@ -53,9 +59,27 @@ fn census(routes: [Route]) -> [Size; style_count] {
 fn share_votes(counts: [Size; style_count], remembered: [Style]) -> [Weight; style_count] {
   claim every weight in result { weight > 0 }
 
+  // Any two routes' weights are in the same ratio as their votes.
+  claim every a: Style, b: Style {
+    if counts[Int(a)] > 0 and counts[Int(b)] > 0 {
+      result[Int(a)] * counts[Int(a)] * votes_for(b, counts, remembered)
+        == result[Int(b)] * counts[Int(b)] * votes_for(a, counts, remembered)
+    }
+  }
+
   total = counts.sum()
   var weights: [Weight; style_count] = [1; style_count]
-  for style in Style.all {
+  spec var scale = 1
+  for at, style in Style.all {
+    invariant scale > 0
+    invariant every each: Style {
+      if Int(each) < at and counts[Int(each)] > 0 {
+        weights[Int(each)] * counts[Int(each)] == scale * votes_for(each, counts, remembered)
+      } else {
+        weights[Int(each)] == scale
+      }
+    }
+
     count = counts[Int(style)]
     if count == 0 { continue }  // Any votes for this style are lost.
 
@@ -63,7 +87,14 @@ fn share_votes(counts: [Size; style_count], remembered: [Style]) -> [Weight; sty
     for other, edit weight in weights {
       weight *= if other == Int(style) { count + trails * total } else { count }
     }
+
+    spec scale *= count
   }
 
   weights
+}
+
+// What all the routes of a style get between them, in units of 1 / total of a vote.
+spec fn votes_for(style: Style, counts: [Size; style_count], remembered: [Style]) -> Int {
+  counts[Int(style)] + remembered.count(each => each == style) * counts.sum()
 }

@@ -66,6 +66,7 @@ pub fn Night.pass_hour(edit self, order: Order) {
 
   // Apollo learns nothing from the order, only that time has passed.
   claim @notes == (old @notes).an_hour_later()
+  claim @notes.memory == (old @notes).memory
 
   @notes = @notes.an_hour_later()
   @trail = @trail.after(order)

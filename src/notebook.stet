@@ -108,6 +108,11 @@ pub fn Notebook.routes_to(self, place: Place) -> List<Route> {
 pub fn Notebook.suspicions(self) -> [Weight; place_count] {
   claim every place: Place { result[place] == @weight_leading_to(place) }
 
+  // Whatever he remembers, a place has weight just when some route leads there.
+  claim every place: Place {
+    result[place] >= 0 and (result[place] > 0) == (@count_leading_to(place) > 0)
+  }
+
   var weights: [Weight; place_count] = [0; place_count]
   for candidate in @routes { weights[candidate.place()] += @memory.weight(candidate) }
   weights
@@ -120,6 +125,11 @@ pub fn Notebook.suspects(self) -> List<Place> {
   claim every place in result { @count_leading_to(place) > 0 }
   claim every i in 0..result.size, j in 0..i {
     @weight_leading_to(result[j]) >= @weight_leading_to(result[i])
+  }
+
+  // Exact ties are in map order, which is alphabetical.
+  claim every i in 0..result.size, j in 0..i {
+    if @weight_leading_to(result[j]) == @weight_leading_to(result[i]) { result[j] < result[i] }
   }
 
   weights = @suspicions()

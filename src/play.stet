@@ -3,7 +3,7 @@ import io
 import ./apollo
 import ./chart
 import ./command { Role }
-import ./contest { NightCount, Outcome, Round }
+import ./contest { NightCount, Outcome, Round, Score }
 import ./dawn
 import ./guide
 import ./hermes { Hermes }
@@ -11,14 +11,45 @@ import ./memory { Memory }
 import ./night { Night }
 import ./notebook { Notebook }
 import ./prompts
+import ./style { Style }
 import ./terrain { Land }
 import ./words
 
 // With no clock, settings or random numbers, a game depends only on its arguments and what's typed.
 pub fn run_match(edit input: io.Reader, role: Role, seed: u64, nights: NightCount)
     uses Console, Stdin, files.read {
+  // All the nights are played in turn, in one role, unless one of them is stopped.
+  claim before run(_, played, _, _, _, round) {
+    played == role and round.night == run.calls.size + 1 and round.nights == nights
+  }
+
+  claim if succeeds { run.calls.size == nights }
+  claim fails == run failed _
+
+  // The map and the computer's Hermes come from the seed and the night alone.
+  claim before run(_, _, land, _, opponent, round) {
+    land == terrain.generate(round.seed(seed))
+      and opponent == Hermes.for_night(round.night, round.seed(seed), land)
+  }
+
+  // Apollo's memory holds exactly the trails of the earlier dawns, and is made from nothing else.
+  claim before run(_, _, land, memory, _, _) {
+    memory == Memory(land, memory.styles)
+      and memory.styles.size == run.calls.size
+      and every i, call in run.calls {
+        call.result is some(outcome) and memory.styles[i] == Style.of(outcome.trail)
+      }
+  }
+
+  // The score counts each night's verdict once, and only a finished match has a result.
+  claim before words.score(points) { is_score_so_far(points) }
+  claim before words.match_result(points) { is_score_so_far(points) and run.calls.size == nights }
+
   var outcomes = List<Outcome>()
   for night in 1..=nights {
+    invariant outcomes.size == night - 1 and run.calls.size == outcomes.size
+    invariant every i, outcome in outcomes { run.calls[i].result == outcome }
+
     round = Round { night, nights }
     night_seed = round.seed(seed)
     land = terrain.generate(night_seed)
@@ -35,6 +66,14 @@ pub fn run_match(edit input: io.Reader, role: Role, seed: u64, nights: NightCoun
   if nights > 1 { Console.print(words.match_result(contest.score(outcomes))) }
 }
 
+spec fn is_score_so_far(points: Score) -> Bool {
+  points.hermes + points.apollo == run.calls.size
+    and points.apollo == run.calls.count(
+      call => call.result is some(outcome) and outcome.trail.place() == outcome.searched
+    )
+}
+
+// Plays one night.
 fn run(
   edit input: io.Reader,
   role: Role,
@@ -67,6 +106,13 @@ fn run(
   claim before apollo_turn(_, _, game) { is_as_left(game, land, memory) }
   claim before end_night(_, _, game) { is_as_left(game, land, memory) }
 
+  // Apollo's memory stays as it was at dusk, so nothing of tonight's trail reaches it.
+  claim before Night.look(game, _) { game.notes.memory == memory }
+  claim before dawn.report(game, _) { game.notes.memory == memory }
+
+  // What the match remembers and scores is what the report showed.
+  claim if succeeds { is_as_reported(result) }
+
   // A player who is Apollo is shown nothing secret. Only these four print: the first has no night
   // to see, and each of the others claims all that it shows him.
   claim never uses Console except [introduce, hermes_turn, apollo_turn, end_night]
@@ -92,7 +138,7 @@ fn run(
   while not game.is_dawn() {
     // Each time around is one hour, and leaves no look untaken.
     invariant not game.notes.may_look() and game.trail.hour == hermes_turn.calls.size
-    invariant is_as_left(game, land, memory)
+    invariant is_as_left(game, land, memory) and game.notes.memory == memory
 
     hermes_turn(edit input, role, edit game, edit thief, round)
     if game.notes.may_look() { apollo_turn(edit input, role, edit game, round) }
@@ -110,6 +156,12 @@ spec fn is_as_left(game: Night, land: Land, memory: Memory) -> Bool {
   } else {
     last apollo_turn(_, _, left) returned _ and game == left
   }
+}
+
+spec fn is_as_reported(outcome: Outcome) -> Bool {
+  last dawn.report(game, searched) returned _
+    and outcome.trail == game.trail
+    and outcome.searched == searched
 }
 
 // These texts were printed, in this order, and nothing else was.
@@ -138,6 +190,7 @@ fn hermes_turn(
   proved require not game.is_dawn()
   claim if succeeds { game.trail.hour == (old game).trail.hour + 1 }
   claim if succeeds { game.notes == (old game).notes.an_hour_later() }
+  claim game.notes.memory == (old game).notes.memory
   claim if succeeds { game.notes.may_look() == (game.notes.hour >= 5) }
 
   // The hour is spent on the order that Hermes gave. A player is asked whenever the herd is ready.
@@ -176,6 +229,7 @@ fn hermes_turn(
 fn apollo_turn(edit input: io.Reader, role: Role, edit game: Night, round: Round) {
   proved require game.notes.may_look()
   claim if succeeds { not game.notes.may_look() and game.trail == (old game).trail }
+  claim game.notes.memory == (old game).notes.memory
 
   // Whoever plays him, he learns what's on one path, and nothing before or after that.
   claim before Night.look(inspected, _) { inspected == old game }
@@ -210,6 +264,7 @@ fn apollo_turn(edit input: io.Reader, role: Role, edit game: Night, round: Round
 
 fn end_night(edit input: io.Reader, role: Role, game: Night, round: Round) -> Outcome {
   claim before dawn.report(reported, _) { reported == game }
+  claim if succeeds { is_as_reported(result) }
 
   // A player who is Apollo sees the report only once he has chosen a cave, and it's that cave which
   // is searched.

@@ -14,8 +14,11 @@ fn two_walks_to_a_cave(land: Land) -> List<[Place; 2]> {
 
 fn play(land: Land, walks: [Place], earlier: [Outcome]) -> Outcome {
   var game = Night(land, Memory(land, contest.styles_shown(earlier)))
+
+  // allow(slow-guard): each order is checked just once.
   for to in walks { game.pass_hour(:drive(to, :forward)) }
   while not game.is_dawn() {
+    // allow(slow-guard): each order is checked just once.
     game.pass_hour(:wait)
     if game.notes.may_look() { _ = game.look(apollo.choose_path(game.notes)) }
   }
