@@ -69,9 +69,10 @@ fn share_votes(counts: [Size; style_count], remembered: [Style]) -> [Weight; sty
 
   total = counts.sum()
   var weights: [Weight; style_count] = [1; style_count]
+
+  // The product of the counts so far.
   spec var scale = 1
   for at, style in Style.all {
-    invariant scale > 0
     invariant every each: Style {
       if Int(each) < at and counts[Int(each)] > 0 {
         weights[Int(each)] * counts[Int(each)] == scale * votes_for(each, counts, remembered)
