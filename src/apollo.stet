@@ -66,6 +66,7 @@ fn promise(theories: [Theory], path: Footpath, hour: Hour) -> (Weight, Weight, W
 fn sum_of_squares(weights: [Weight]) -> Integer {
   var sum = Integer.from_int(0)
   for weight in weights {
+    if weight == 0 { continue }
     wide = Integer.from_i128(weight)
     sum = sum.add(wide.mul(wide))
   }

@@ -37,6 +37,8 @@ pub fn Memory.weight(self, candidate: Route) -> Weight {
   // Memory never rules a route out.
   claim result > 0
 
+  // A single night needn't spend time on styles.
+  if @styles.is_empty() { return 1 }
   @weights[candidate.hour][Int(Style.of(candidate))]
 }
 

@@ -236,8 +236,7 @@ fn apollo_turn(edit input: io.Reader, role: Role, edit game: Night, round: Round
   claim if succeeds { last Night.look(left, _) returned _ and game == left }
 
   // A player who is Apollo is asked once, by a prompt that has only his notebook and the round.
-  // Then he's told
-  // what's on the path that he chose, and what his notebook makes of it.
+  // Then he's told what's on the path that he chose, and what his notebook makes of it.
   claim if role == :apollo { prompts.ask_path.calls.size == 1 }
   claim before prompts.ask_path(_, notes, told) {
     notes == (old game).notes and told == round and Console.print never called
