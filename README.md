@@ -5,6 +5,7 @@ A hidden pursuit for the terminal. Hermes has stolen Apollo's cattle, and has te
     stet build -o tmp/backward-cattle
     tmp/backward-cattle                     # asks for your part, and picks a map
     tmp/backward-cattle apollo --seed 7     # or hermes, or watch to see the computer play both
+    tmp/backward-cattle hermes --nights 5   # a match, in which Apollo learns your habits
 
 ## How to play
 - Walking a path takes Hermes one hour. Backing along it takes two.
@@ -39,6 +40,40 @@ Apollo searches Dew Cave, and finds only bats.
 The cattle are in Olive Cave. Hermes wins!
 ```
 
+## A match
+`--nights N`, from 1 to 9, plays N nights in one role, each on the next seed's map. Each verdict is a point, and whoever has more at the end takes the match.
+
+Apollo remembers the style of every trail that the match has shown at dawn, so repeating yourself gets you caught.
+- A route is **early** if the herd's first hour in hiding is hour 5 or before, **midway** if that's hour 6 or 7, and otherwise **late**. It's **forward** if it has no backward stretch, and otherwise **backward**. During the night it's judged as it stands.
+- In each hour, one vote is shared equally among all the routes that Hermes could have taken by then. Each remembered trail adds a vote, shared among those of its style, or lost if there are none. A route that a clue rules out takes its weight away with it.
+- A percentage is a place's share of the weight that's left. The computer's Apollo chooses his looks by weight, and searches the cave that has the most.
+- From the second night, the computer's Hermes draws a style, and drives a random trail of that style.
+
+Here Hermes hides early three nights running, and on the third Apollo is waiting for it:
+
+    printf 'w n\nb o\nhide\nw l\nw k\nhide\nw n\nw o\nhide\n' | tmp/backward-cattle hermes --seed 7 --nights 3
+
+```
+=== Night 1 of 3 (seed 7) ===
+  ...
+The cattle are in Olive Cave. Hermes wins!
+Score: Hermes 1, Apollo 0.
+
+=== Night 2 of 3 (seed 8) ===
+Apollo remembers 1 early backward night.
+  ...
+The cattle are in Kestrel Cave. Hermes wins!
+Score: Hermes 2, Apollo 0.
+
+=== Night 3 of 3 (seed 9) ===
+Apollo remembers 1 early forward night.
+Apollo remembers 1 early backward night.
+  ...
+Apollo searches Olive Cave, and finds his cattle. Apollo wins!
+Score: Hermes 2, Apollo 1.
+Hermes takes the match.
+```
+
 ## What's proved
 For every map and every way of playing:
 
@@ -46,7 +81,7 @@ For every map and every way of playing:
 - The trail starts at the Meadow, keeps to the paths, treads none twice and has no gaps. A backward stretch takes two hours, a forward one takes one, and together they take at most ten.
 - An order is refused only if it breaks a rule under "How to play", or leaves no way to a cave by dawn.
 - Hermes is never left without a move, and at dawn the herd is in a cave.
-- The computer's Hermes doesn't hide before hour 8 unless he must.
+- On a first night, the computer's Hermes doesn't hide before hour 8 unless he must.
 - A player who is Hermes is asked whenever the herd is ready, and it obeys his first legal command.
 
 **The tracks**
@@ -59,8 +94,16 @@ For every map and every way of playing:
 - He counts no route twice.
 - His notebook changes only as time passes and by what he finds on the path that he inspects. Hermes's orders have no other effect on it.
 
+**A match**
+- Its nights are played in turn, in one role, each on the next seed's map, until all are done or one is stopped. The computer's Hermes starts each with nothing but the seed and the night's number.
+- Every route is given the style that the rules say.
+- Apollo's memory holds exactly the styles of the trails that this match's earlier dawns reported. It doesn't change during a night, so nothing of tonight's trail reaches it.
+- Memory never rules a route out: every route has some weight. A place's weight is that of the routes that lead there, and suspects are ranked by it, with exact ties in alphabetical order.
+- Given an hour's routes, the votes are shared among them in exactly the ratios above. That each hour's weights are made from the right routes, and looked up rightly, is only tested.
+- Each score, and the one that decides the match, counts every verdict so far once, for Apollo just when the herd was in the cave that he searched.
+
 **No peeking**
-- In a real game, each look and the search of the computer's Apollo are the ones chosen by functions that are given his notebook and nothing else. He searches a place that the most routes lead to.
+- In a real game, each look and the search of the computer's Apollo are the ones chosen by functions that are given his notebook and nothing else. The notebook includes his memory. He searches a place that has the most weight.
 - Apollo gets exactly one look in each hour from the fifth, and the verdict is given on the cave that he chose. If a player is Apollo, those are the first path and the first cave that he names when he's asked.
 - Nothing changes the trail or the notebook between turns.
 - From dusk until he has chosen a cave, all that a player who is Apollo is shown comes from his notebook or from his two prompts. The trail can't add a line, drop one or change their order outside those prompts.
@@ -69,19 +112,21 @@ The compiler also checks that a game uses no clock, setting or random number onc
 
 ### Where the proofs stop
 - A few claims assume that `Route.refusal` and `Route.can_hide_by_dawn` return, as `stet prove` says. Both are proved to end, and not to panic unless the stack runs out. That leaves the assumption that there's enough stack and memory for their search, which looks at most ten hours ahead.
-- Two claims also assume that the computer's Apollo returns a choice. That's only tested.
+- Some also assume that the computer's Apollo returns a choice, and that a night's map, Apollo's memory and Hermes's plan can be worked out. That's only tested, as is that the weights fit in 128 bits on any map.
 - The rest of the program isn't proved to end or to be free of panics.
 - Secrecy covers what's printed, and not how long it takes. Nor does it hide the seed, which is printed first, and decides the computer's trail: `watch` with the same seed shows it.
-- Apollo's two prompts are proved to be given his real notebook. That they're given nothing else of the night is only tested, since a claim can't forbid a function a new argument.
+- Apollo's two prompts are proved to be given his real notebook. That they're given nothing else of the night is only tested, since a claim can't forbid a function a new argument. So is that a night's opening lines give nothing away.
 - The proofs are about the notebook, the trail and which of them each text is made from. They don't say that the text is right.
 
 ## What's checked as it runs
-- That a cave can be reached from the Meadow, as each game begins.
+- That a cave can be reached from the Meadow, as each night begins.
+- That each order in the plan of the computer's Hermes is a legal one, before he gives it.
 
 ## What's only tested
 - That the dawn report shows the true trail and what Apollo thought in each hour. Both are read back from the reports of random games.
-- That the role and the seed on the command line are the ones played, and that a typed line is read as the right command.
-- The maps, the percentages, who is named the winner and all else that's printed, the exit codes, and how a tie between caves is broken.
-- How well the computer plays. Its Apollo beats its Hermes in about seven games out of ten.
+- That the role, the seed and the number of nights on the command line are the ones played, and that a typed line is read as the right command.
+- The maps, the percentages, who is named the winner of a night or a match and all else that's printed, the exit codes, and how a tie between caves is broken.
+- That on later nights the computer's Hermes draws each style about as often, and drives the trail that he drew however Apollo plays.
+- How well the computer plays. On a single night its Apollo beats its Hermes about seven times out of ten. Two walks and `hide` beat him on about three first nights in four, but on only about one second night in nine.
 
-Apollo's whole list of routes is also compared, hour by hour, with a separate model of the rules.
+Apollo's whole list of routes, and each place's share of the weight, are also compared, hour by hour, with a separate model of the rules.
