@@ -5,8 +5,7 @@ SPEC.md is a short brief, so these were decided here.
 - **How does the pursuit end?** Always at dawn, when Apollo searches one cave. He can't catch the herd during the night, so every finished game prints the trail.
 - **What does Apollo inspect?** One path an hour, anywhere on the map. If he saw all the paths at a place, an odd number of tracks would give the herd away, and their direction wouldn't matter.
 - **Which hour does a backward stretch's hoofprint have?** The first of its two, which is the hour recorded for the move.
-- **Does a match repeat the list of commands?** No. It counts as part of the rules, so it's printed on the first night only, and by `help`. In `watch`, each night begins with its map.
-- **Which trail of a style does the computer's Hermes drive?** Any that the map allows, all equally likely. So within a style, long trails come up more often than short ones, because there are more of them.
+- **What does `score` tell a player who is Apollo about tonight?** Nothing, even at the dawn prompt. The ticket shows tonight's trail and style "as they stand", but for him that would break rule 2. So his line is always like `Night 2: ?, ?, winner ?`, and he never gets the `Hiding now` line, which would tell him that the herd is at a cave.
 
 ## Rules that must always hold
 1. The true route is always among those that Apollo still considers possible.
@@ -19,6 +18,8 @@ SPEC.md is a short brief, so these were decided here.
 8. Apollo's memory holds exactly the trails of this match's earlier dawns. Nothing of tonight's trail reaches it before he has searched.
 9. Memory never rules a route out. Every route that the tracks allow keeps some weight, the true one included.
 10. The score counts each night's verdict once.
+11. Typing `score` changes nothing. The match goes on exactly as it would have.
+12. A finished night's line in `score` agrees with that night's dawn report, and with what Apollo remembers of it.
 
 ## Other rules
 - A map is 5 by 5, with the Meadow in the middle and 35 of the 40 possible paths. Every place can be reached, none is a dead end, and no cave is next to the Meadow or another cave.
@@ -30,9 +31,12 @@ SPEC.md is a short brief, so these were decided here.
 - Apollo remembers the style of each dawn's trail, whoever won. A night's opening lists them as early, midway, late, with forward before backward.
 - In each hour, one vote is shared equally among all the routes that Hermes could have taken by then, ignoring clues. Each remembered trail adds a vote, shared equally among those of its style, or lost if there are none. A route that a clue rules out takes its weight away with it.
 - A percentage is a place's share of the weight that's left, so with nothing remembered it counts every possible route equally. Suspects are ranked by weight, with exact ties in alphabetical order. Counts of routes are plain counts.
-- In a match, `help` also explains styles and what a percentage means.
+- In a match, `help` also lists `score`, and explains styles and what a percentage means.
+- A match lists the commands on the first night only, and on `help`. In `watch`, each night begins with its map.
+- `score` is a command at every prompt of a night, in a match of two nights or more. It has no short form, and nothing may follow it. It prints each night's trail, style and winner, oldest first and with `?` for what isn't known yet, and then the score of the finished nights.
+- When the herd is free to hide where it stands, `score` also tells Hermes the style that the night would then be remembered by.
 - A player who is Hermes sees where Apollo looks, and what he suspects.
-- On a first night, the computer's Hermes moves at random, and doesn't hide before hour 8 unless he must. On each later night he draws one of the styles that the map allows, all equally likely, and drives a random trail of that style. His trails depend on the seed and the night alone, and not on how Apollo plays.
+- On a first night, the computer's Hermes moves at random, and doesn't hide before hour 8 unless he must. On each later night he draws one of the styles that the map allows, all equally likely, and drives any trail of that style, all equally likely. His trails depend on the seed and the night alone, and not on how Apollo plays.
 - The computer's Apollo uses the weights to choose his looks, and searches the cave with the most weight. A tie goes to the first in the alphabet.
 - The seed is printed, and is no secret from a player who is Apollo.
 - `routes PLACE` lists the first 12 routes and counts the rest, which may include the true one.
