@@ -10,6 +10,7 @@ pub type Command =
   | look(Footpath)
   | search(Place)
   | routes(to: Place?)
+  | score
   | map
   | help
   | quit
@@ -27,6 +28,7 @@ pub fn parse(line: [u8]) -> Command {
     ["search" | "s", cave] => :search(place(cave))
     ["routes" | "r"] => :routes(none)
     ["routes" | "r", to] => :routes(place(to))
+    ["score"] if not line.has('-') => :score  // Not even a dash may follow it.
     ["map"] => :map
     ["help" | "?"] => :help
     ["quit"] => :quit

@@ -7,6 +7,10 @@ expect parse("look o n") == :look(between('N', 'O'))
 expect parse("l Nettle-Olive") == :look(between('N', 'O'))
 expect parse("search sage") == :search(at('S'))
 expect parse("routes") == :routes(none) and parse("r o") == :routes(at('O'))
+expect parse("score") == :score and parse(" SCORE ") == :score
+expect parse("score 2") fails :unknown_command
+expect parse("score -") fails :unknown_command
+expect parse("sc") fails :unknown_command
 expect parse("look n") fails :unknown_command
 expect parse("walk nettles") fails :unknown_place
 expect parse("walk z") fails :unknown_place

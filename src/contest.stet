@@ -5,8 +5,8 @@ import ./terrain { Place }
 
 pub type NightCount = Int where 1 <= it <= 9, "must be from 1 to 9"
 
-// Which night of how many is being played.
-pub data Round { night: NightCount = 1, nights: NightCount = 1 }
+// Which night of how many is being played, and how the earlier ones ended.
+pub data Round { night: NightCount = 1, nights: NightCount = 1, earlier: List<Outcome> = [] }
 
 // A single night is played with no word of a match.
 pub fn Round.is_in_match(self) -> Bool { @nights > 1 }
@@ -21,6 +21,8 @@ pub fn Round.seed(self, first_seed: u64) -> u64 {
 // What a night's dawn showed to both players.
 pub data Outcome { trail: Route, searched: Place }
 
+pub fn Outcome.is_found(self) -> Bool { @searched == @trail.place() }
+
 // Apollo remembers every trail, whoever won.
 pub fn styles_shown(outcomes: [Outcome]) -> List<Style> {
   outcomes.map(outcome => Style.of(outcome.trail))
@@ -34,6 +36,6 @@ pub fn score(outcomes: [Outcome]) -> Score {
   claim result.hermes == outcomes.count(outcome => outcome.trail.place() != outcome.searched)
   claim result.hermes + result.apollo == outcomes.size
 
-  found = outcomes.count(outcome => outcome.searched == outcome.trail.place())
+  found = outcomes.count(outcome => outcome.is_found())
   Score { hermes: outcomes.size - found, apollo: found }
 }

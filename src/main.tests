@@ -337,3 +337,74 @@ test "in a match, and only then, help explains styles and weights" with scenario
     expect help.contains("map, help, quit\n")
   })
 }
+
+// What a command prints in a four-night match, if it's typed after these. The question that it
+// answered has to be asked again.
+fn answer_to(line: Str, role: Str, typed: [Str]) -> List<Text> {
+  asked = transcript("{role} --nights 4", typed + ["quit"])
+  question = asked.lines().last() else panic("nothing was asked")
+  printed = transcript("{role} --nights 4", typed + [line, "quit"])
+  expect printed.starts_with(asked) and printed.ends_with("\n{question}\n")
+  printed[asked.size..].trim_suffix("{question}\n").lines().map(each => Text(each))
+}
+
+const not_a_command = "That isn't a command. Type help for the list."
+
+test "score recaps a match from its first prompt, in any capitals, with nothing after it"
+    with scenarios {
+  with_game(() => {
+    for line in ["score", "SCORE"] {
+      expect answer_to(line, "hermes", [])
+        == ["Night 1: M, late forward, winner ?", "Score: Hermes 0, Apollo 0."]
+    }
+
+    expect answer_to("score 2", "hermes", []) == [not_a_command]
+    expect transcript("hermes --nights 4", ["score", "quit"])
+      .ends_with("Apollo 0.\nThe herd is at Meadow. Your move? (walk H/L/N/R, back H/L/N/R)\n")
+  })
+}
+
+test "score gives each finished night, and then tonight as it stands" with scenarios {
+  set_time_limit(120s)
+  with_game(() => {
+    expect answer_to("score", "hermes", first_night + ["walk laurel"]) == [
+      "Night 1: M > N ~> O, early backward, winner Hermes",
+      "Night 2: M > L, late forward, winner ?",
+      "Score: Hermes 1, Apollo 0.",
+    ]
+
+    expect answer_to("score", "hermes", three_nights) == [
+      "Night 1: M > N ~> O, early backward, winner Hermes",
+      "Night 2: M > L > K, early forward, winner Hermes",
+      "Night 3: M > N > O, early forward, winner Apollo",
+      "Night 4: M, late forward, winner ?",
+      "Score: Hermes 2, Apollo 1.",
+    ]
+  })
+}
+
+const three_nights: List<Str> = ["w n", "b o", "hide", "w l", "w k", "hide", "w n", "w o", "hide"]
+
+test "score tells Apollo nothing of tonight until he has searched" with scenarios {
+  set_time_limit(120s)
+  with_game(() => {
+    for looks in [0, 3, 6] {
+      expect answer_to("score", "apollo", six_looks[..looks])
+        == ["Night 1: ?, ?, winner ?", "Score: Hermes 0, Apollo 0."]
+    }
+
+    expect answer_to("score", "apollo", won_as_apollo) == [
+      "Night 1: M ~> N ~> O > T ~> Y > X ~> S, late backward, winner Apollo",
+      "Night 2: ?, ?, winner ?",
+      "Score: Hermes 0, Apollo 1.",
+    ]
+  })
+}
+
+test "on a single night, score isn't a command" with scenarios {
+  role = each("hermes", "apollo", "hermes --nights 1", "apollo --nights 1")
+  with_game(() => {
+    printed = transcript(role, ["score", "quit"])
+    expect printed.contains("\n{not_a_command}\n") and printed == transcript(role, ["moo", "quit"])
+  })
+}

@@ -50,7 +50,7 @@ pub fn run_match(edit input: io.Reader, role: Role, seed: u64, nights: NightCoun
     invariant outcomes.size == night - 1 and run.calls.size == outcomes.size
     invariant every i, outcome in outcomes { run.calls[i].result == outcome }
 
-    round = Round { night, nights }
+    round = Round { night, nights, earlier: copy outcomes }
     night_seed = round.seed(seed)
     land = terrain.generate(night_seed)
     memory = Memory(land, contest.styles_shown(outcomes))

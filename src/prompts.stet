@@ -6,6 +6,7 @@ import ./contest { Round }
 import ./guide
 import ./night { Night }
 import ./notebook { Notebook }
+import ./recap
 import ./route { Order }
 import ./terrain { Footpath, Place, name }
 import ./words
@@ -36,9 +37,10 @@ pub fn ask_order(edit input: io.Reader, game: Night, round: Round) -> Order {
 
   picture = chart.for_hermes(game.trail, game.notes)
   question = words.choices(game.land, game.trail)
+  (help, so_far) = (guide.hermes_help(round), recap.for_hermes(round, game.trail))
   Console.print(picture)
   loop {
-    order: Order = match ask(edit input, question, game.notes, picture, guide.hermes_help(round)) {
+    order: Order = match ask(edit input, question, game.notes, round, picture, help, so_far) {
       :drive(to, gait) => :drive(to, gait)
       :hide => :wait
       else => {
@@ -70,9 +72,10 @@ pub fn ask_path(edit input: io.Reader, notes: Notebook, round: Round) -> Footpat
 
   picture = chart.for_apollo(notes)
   question = "Which path will you inspect? (look PLACE PLACE)"
+  (help, so_far) = (guide.apollo_help(round), recap.for_apollo(round))
   Console.print(picture)
   loop {
-    match ask(edit input, question, notes, picture, guide.apollo_help(round)) {
+    match ask(edit input, question, notes, round, picture, help, so_far) {
       :look(path) if notes.land.paths.has(path) => return path
       :look(path) => Console.print("No path joins {name(path.low)} and {name(path.high)}.")
       else => Console.print(guide.not_now)
@@ -92,9 +95,10 @@ pub fn ask_cave(edit input: io.Reader, notes: Notebook, round: Round) -> Place {
   picture = chart.for_apollo(notes)
   question =
     "Which cave will you search? (search {notes.land.caves.map(terrain.initial).join("/")})"
+  (help, so_far) = (guide.apollo_help(round), recap.for_apollo(round))
   Console.print(picture)
   loop {
-    match ask(edit input, question, notes, picture, guide.apollo_help(round)) {
+    match ask(edit input, question, notes, round, picture, help, so_far) {
       :search(place) if notes.land.has_cave(place) => return place
       :search(place) => Console.print("{name(place)} is a pasture, and the herd is in a cave.")
       else => Console.print(guide.not_now)
@@ -103,7 +107,15 @@ pub fn ask_cave(edit input: io.Reader, notes: Notebook, round: Round) -> Place {
 }
 
 // Deals with typing mistakes and the commands that every prompt has, and returns any other.
-fn ask(edit input: io.Reader, question: Str, notes: Notebook, picture: Str, help: Str) -> Command {
+fn ask(
+  edit input: io.Reader,
+  question: Str,
+  notes: Notebook,
+  round: Round,
+  picture: Str,
+  help: Str,
+  so_far: Str,
+) -> Command {
   loop {
     Console.print(question)
     line = input.read_line() else fail Stopped.input_ended
@@ -114,6 +126,8 @@ fn ask(edit input: io.Reader, question: Str, notes: Notebook, picture: Str, help
 
     match typed {
       :routes(to) => Console.print(words.routes(notes, to))
+      :score if round.is_in_match() => Console.print(so_far)
+      :score => Console.print(guide.correction(:unknown_command))
       :map => Console.print(picture)
       :help => Console.print(help)
       :quit => fail Stopped.quit

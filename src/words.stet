@@ -110,7 +110,7 @@ pub fn routes(notes: Notebook, to: Place?) -> Text {
   lines.join("\n")
 }
 
-fn spelled(candidate: Route) -> Text {
+pub fn spelled(candidate: Route) -> Text {
   var text = initial(terrain.meadow)
   for step in candidate.moves {
     text.add(if step.gait == :forward { " > " } else { " ~> " })

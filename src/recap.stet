@@ -1,0 +1,27 @@
+// What `score` prints: a line for each night of the match so far, and then the score.
+import ./contest { Outcome, Round }
+import ./route { Route }
+import ./style { Style }
+import ./words
+
+pub fn for_hermes(round: Round, trail: Route) -> Text {
+  with_earlier_nights(round, "{described(trail)}, winner ?")
+}
+
+// Apollo learns nothing of tonight's trail until he has searched, so this isn't given it.
+pub fn for_apollo(round: Round) -> Text { with_earlier_nights(round, "?, ?, winner ?") }
+
+fn with_earlier_nights(round: Round, tonight: Str) -> Text {
+  var text = ""
+  for at, outcome in round.earlier {
+    text.add("Night {at + 1}: {described(outcome.trail)}, winner {winner(outcome)}\n")
+  }
+
+  "{text}Night {round.night}: {tonight}\n{words.score(contest.score(round.earlier))}"
+}
+
+fn described(trail: Route) -> Text { "{words.spelled(trail)}, {Style.of(trail).phrase}" }
+
+fn winner(outcome: Outcome) -> Str {
+  if outcome.is_found() { "Apollo" } else { "Hermes" }
+}
