@@ -383,6 +383,34 @@ test "score gives each finished night, and then tonight as it stands" with scena
   })
 }
 
+test "at a cave, score gives the style that hiding there would make the night" with scenarios {
+  set_time_limit(120s)
+  with_game(() => {
+    expect answer_to("score", "hermes", first_night + ["walk laurel", "walk kestrel"]) == [
+      "Night 1: M > N ~> O, early backward, winner Hermes",
+      "Night 2: M > L > K, late forward, winner ?",
+      "Hiding now would make it early forward.",
+      "Score: Hermes 1, Apollo 0.",
+    ]
+
+    expect answer_to("score", "hermes", ["back nettle", "back olive"]) == [
+      "Night 1: M ~> N ~> O, late backward, winner ?",
+      "Hiding now would make it early backward.",
+      "Score: Hermes 0, Apollo 0.",
+    ]
+
+    to_sage: List<Str> = ["walk nettle", "back olive", "walk thyme", "walk sage"]
+    expect answer_to("score", "hermes", to_sage) == [
+      "Night 1: M > N ~> O > T > S, late backward, winner ?",
+      "Hiding now would make it midway backward.",
+      "Score: Hermes 0, Apollo 0.",
+    ]
+
+    expect answer_to("score", "hermes", to_sage + ["walk xanthe", "walk yarrow"])[1]
+      == "Hiding now would make it late backward."
+  })
+}
+
 const three_nights: List<Str> = ["w n", "b o", "hide", "w l", "w k", "hide", "w n", "w o", "hide"]
 
 test "score tells Apollo nothing of tonight until he has searched" with scenarios {

@@ -37,7 +37,7 @@ pub fn ask_order(edit input: io.Reader, game: Night, round: Round) -> Order {
 
   picture = chart.for_hermes(game.trail, game.notes)
   question = words.choices(game.land, game.trail)
-  (help, so_far) = (guide.hermes_help(round), recap.for_hermes(round, game.trail))
+  (help, so_far) = (guide.hermes_help(round), recap.for_hermes(round, game.land, game.trail))
   Console.print(picture)
   loop {
     order: Order = match ask(edit input, question, game.notes, round, picture, help, so_far) {

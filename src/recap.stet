@@ -2,10 +2,16 @@
 import ./contest { Outcome, Round }
 import ./route { Route }
 import ./style { Style }
+import ./terrain { Land }
 import ./words
 
-pub fn for_hermes(round: Round, trail: Route) -> Text {
-  with_earlier_nights(round, "{described(trail)}, winner ?")
+pub fn for_hermes(round: Round, land: Land, trail: Route) -> Text {
+  var tonight = "{described(trail)}, winner ?"
+  if Style.if_hidden(land, trail) is some(style) {
+    tonight.add("\nHiding now would make it {style.phrase}.")
+  }
+
+  with_earlier_nights(round, tonight)
 }
 
 // Apollo learns nothing of tonight's trail until he has searched, so this isn't given it.

@@ -1,5 +1,6 @@
 // The six styles of route, which are what Apollo remembers of a trail.
 import ./route { Route }
+import ./terrain { Land }
 
 pub const style_count = 6
 
@@ -23,6 +24,12 @@ pub fn Style.of(trail: Route) -> Style {
     == every move in trail.moves { move.gait == :forward }
 
   classify(trail.first_hidden_hour(), trail.moves.any(move => move.gait == :backward))
+}
+
+// The style that the night would end with, or none if the herd isn't free to hide where it stands.
+pub fn Style.if_hidden(land: Land, trail: Route) -> Style? {
+  if trail.stage() != :ready or trail.refusal(land, :wait) is not none { return none }
+  Style.of(trail.after(:wait))
 }
 
 table classify(first_hidden_hour: Int?, has_backed: Bool) -> Style {

@@ -1,4 +1,4 @@
-import ./fixtures { back, route_of, walk }
+import ./fixtures { back, route_of, sample_land, walk }
 import ./route { Order }
 
 // The style of a route in each hour, if the herd follows these orders and then hides until dawn.
@@ -25,6 +25,19 @@ test "a route is forward until it backs, and late until it has spent an hour in 
     == [:late_forward, :late_backward, :late_backward, :early_backward]
   expect styles_by_hour([walk('N'), walk('O')])[..3]
     == [:late_forward, :late_forward, :early_forward]
+}
+
+fn style_if_hidden(orders: [Order]) -> Style? { Style.if_hidden(sample_land(), route_of(orders)) }
+
+test "hiding gives a style only to a herd that has just reached a cave, before dawn" {
+  expect style_if_hidden([walk('N'), back('O'), :wait]) == :early_backward
+  expect style_if_hidden([]) is none and style_if_hidden([walk('N')]) is none
+  expect style_if_hidden([walk('N'), back('O')]) is none
+  expect style_if_hidden([walk('N'), walk('O'), :wait]) is none
+
+  nine_hours: List<Order> = "HCBAFKLQP".char_list().map(walk)
+  expect style_if_hidden(nine_hours) == :late_forward
+  expect style_if_hidden(nine_hours + [:wait]) is none
 }
 
 expect Style.all.size == style_count
