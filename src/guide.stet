@@ -20,6 +20,11 @@ const hermes_commands = """
     back PLACE      (or b) drive it backward, in two
     hide            stay in this cave until dawn
     routes [PLACE]  (or r) list the routes that Apollo thinks possible
+  """
+
+const hermes_score = "  score           recap the match, and see what style hiding would give"
+
+const hermes_basics = """
     map, help, quit
   The map shows your trail, >> forward and ~> backward, and the herd as *.
   """
@@ -29,6 +34,11 @@ const apollo_commands = """
     look PLACE PLACE   (or l) inspect the path between two neighbors
     search CAVE        (or s) at dawn, go in after the herd
     routes [PLACE]     (or r) list the routes that the tracks still allow
+  """
+
+const apollo_score = "  score              recap the match so far"
+
+const apollo_basics = """
     map, help, quit
   The map shows the prints that you've found as >>, and bare paths as x.
   """
@@ -44,13 +54,21 @@ const styles_and_weights = """
   """
 
 pub fn hermes_help(round: Round) -> Text {
-  if round.is_in_match() { return "{hermes_commands}\n{styles_and_weights}" }
-  "{hermes_commands}\nA percentage is the share of Apollo's possible routes that lead to a place."
+  if round.is_in_match() {
+    return "{hermes_commands}\n{hermes_score}\n{hermes_basics}\n{styles_and_weights}"
+  }
+
+  "{hermes_commands}\n{hermes_basics}\n"
+    + "A percentage is the share of Apollo's possible routes that lead to a place."
 }
 
 pub fn apollo_help(round: Round) -> Text {
-  if round.is_in_match() { return "{apollo_commands}\n{styles_and_weights}" }
-  "{apollo_commands}\nA percentage is the share of the possible routes that lead to a place."
+  if round.is_in_match() {
+    return "{apollo_commands}\n{apollo_score}\n{apollo_basics}\n{styles_and_weights}"
+  }
+
+  "{apollo_commands}\n{apollo_basics}\n"
+    + "A percentage is the share of the possible routes that lead to a place."
 }
 
 pub const dawn_heading = "\n== Dawn =="

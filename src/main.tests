@@ -436,3 +436,30 @@ test "on a single night, score isn't a command" with scenarios {
     expect printed.contains("\n{not_a_command}\n") and printed == transcript(role, ["moo", "quit"])
   })
 }
+
+test "in a match, score is among the commands, both at the start and in help" with scenarios {
+  role = each("hermes", "apollo")
+  with_game(() => {
+    expect transcript("{role} --nights 2", ["help", "quit"]).count("\n  score  ") == 2
+  })
+}
+
+const single_night_help = """
+  You are Hermes. A place's initial will do for its name.
+    walk PLACE      (or w) drive the herd forward, in one hour
+    back PLACE      (or b) drive it backward, in two
+    hide            stay in this cave until dawn
+    routes [PLACE]  (or r) list the routes that Apollo thinks possible
+    map, help, quit
+  The map shows your trail, >> forward and ~> backward, and the herd as *.
+  A percentage is the share of Apollo's possible routes that lead to a place.
+  """
+
+test "on a single night, help has no word of score" with scenarios {
+  nights = each("", "--nights 1")
+  with_game(() => {
+    expect transcript("hermes {nights}", ["help", "quit"])
+      .contains(")\n{single_night_help}\nThe herd")
+    expect not transcript("apollo {nights}", ["help", "quit"]).contains("score")
+  })
+}
