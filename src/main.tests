@@ -463,3 +463,19 @@ test "on a single night, help has no word of score" with scenarios {
     expect not transcript("apollo {nights}", ["help", "quit"]).contains("score")
   })
 }
+
+test "score at every prompt adds only its recaps and the questions that follow them"
+    with scenarios {
+  set_time_limit(120s)
+  with_game(() => {
+    typed = three_nights + ["quit"]
+    var rest = transcript("hermes --nights 4", typed.flat_map(line => ["score", line]))
+    for _ in 0..10 {
+      (before, some(recap)) = rest.cut_text("Night 1: ") else panic("a recap is missing")
+      question = before.lines().last() else panic("nothing was asked")
+      rest = before + after(after(recap, "\nScore: "), ".\n{question}\n")
+    }
+
+    expect rest == transcript("hermes --nights 4", typed)
+  })
+}

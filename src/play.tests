@@ -124,11 +124,12 @@ fn aimed(aim: Aim, game: Night, whole_trail: route.Route) -> Footpath {
 // Every command that leaves Apollo at the same prompt, aimed at the herd where it takes a place.
 fn idle_commands(game: Night) -> List<Text> {
   here = name(game.trail.place())
-  ["routes", "routes {here}", "map", "help", "look {here} {here}", "walk {here}", "hide", "moo"]
+  questions: List<Text> = ["routes", "routes {here}", "map", "help", "score"]
+  questions + ["look {here} {here}", "walk {here}", "hide", "moo"]
 }
 
 // A night as it really was, what Apollo typed, and all that he should have been shown.
-data Rehearsal { game: Night, typed: List<Text>, shown: List<Text> }
+data Rehearsal { game: Night, searched: terrain.Place, typed: List<Text>, shown: List<Text> }
 
 fn rehearse(seed: u64, aims: [Aim; 6], round: Round, remembered: [Style]) -> Rehearsal {
   land = terrain.generate(seed)
@@ -150,7 +151,7 @@ fn rehearse(seed: u64, aims: [Aim; 6], round: Round, remembered: [Style]) -> Reh
   typed += idle_commands(game)
   typed.extend(["search meadow", "search {name(searched)}"])
   shown = printed_from_clues(dusk, game.notes.clues, typed, round) + [dawn.report(game, searched)]
-  Rehearsal { game, typed, shown }
+  Rehearsal { game, searched, typed, shown }
 }
 
 // Plays Apollo with these looks, and returns the night as it really was.
@@ -190,8 +191,10 @@ test "in a match, all that he's shown follows from his clues and the earlier daw
 ) {
   set_time_limit(120s)
   var typed = List<Text>(), shown = List<Text>(), remembered = List<Style>(), found = 0
+  var earlier = List<Outcome>()
   for night in 1..=3 {
-    (seed, round) = (first_seed +% u64(night - 1), Round { night, nights: 3 })
+    (seed, round) =
+      (first_seed +% u64(night - 1), Round { night, nights: 3, earlier: copy earlier })
     played = rehearse(seed, aims, round, remembered)
     if played.shown[played.shown.size - 1].ends_with("Apollo wins!") { found += 1 }
     typed += played.typed
@@ -199,8 +202,105 @@ test "in a match, all that he's shown follows from his clues and the earlier daw
     shown += played.shown
     shown.push("Score: Hermes {night - found}, Apollo {found}.")
     remembered.push(Style.of(played.game.trail))
+    earlier.push(Outcome { trail: played.game.trail, searched: played.searched })
   }
 
   shown.push("{if found >= 2 { "Apollo" } else { "Hermes" }} takes the match.")
   expect printed_by_run(:apollo, first_seed, typed, nights: 3) == shown
+}
+
+// One command for each prompt of a night. Hermes's trail may be of any style, and on an even seed
+// Apollo guesses right.
+fn commands_for_night(role: Role, seed: u64, night: Int) -> List<Text> {
+  if role == :hermes {
+    trail = fixtures.trail_for(seed, night: 2)
+    return copy commands_for(trail)[
+      ..trail.moves.size + if trail.stage() == :hidden { 1 } else { 0 }
+    ]
+  }
+
+  land = terrain.generate(seed)
+  looks: List<Text> = land.paths[..6].map(path => "look {name(path.low)} {name(path.high)}")
+  cave = if seed % 2 == 0 { fixtures.trail_for(seed, night).place() } else { land.caves[0] }
+  looks + ["search {name(cave)}"]
+}
+
+// A night's trail, style and winner, worked out from nothing but the text of its dawn report.
+fn read_back(report: Str) -> (Text, Text, Text) {
+  hours = report.cut_text("Suspected").1 else panic("there's no table")
+  var trail = "M", timing = "late", gait = "forward"
+  for row in hours.lines()[1..=10] {
+    match row.words().list() {
+      [_, "walked", _, _, to, ..] => trail.add(" > {to}")
+      [_, "backed", _, _, to, ..] => {
+        trail.add(" ~> {to}")
+        gait = "backward"
+      }
+      ["5", "hid", ..] => timing = "early"
+      ["7", "hid", ..] if timing == "late" => timing = "midway"
+      else => {}
+    }
+  }
+
+  (trail, "{timing} {gait}", if report.ends_with("Apollo wins!") { "Apollo" } else { "Hermes" })
+}
+
+// Plays a match with `score` before every command, and returns each night's style and winner.
+fn expect_true_recaps(role: Role, seed: u64, nights: NightCount) -> List<(Text, Text)> {
+  typed = List
+    .filled_by(nights, i => commands_for_night(role, seed +% u64(i), i + 1))
+    .flat_map(each => each)
+  printed = printed_by_run(role, seed, typed.flat_map(line => ["score", line]), nights)
+  var others = List<Text>(), dawns = List<(Text, Text)>(), lines = List<Text>()
+  var score = "Score: Hermes 0, Apollo 0.", latest_recap = ""
+  for at, text in printed {
+    if text.starts_with("Night 1: ") {
+      shown = text.lines()
+      expect shown[..lines.size].join("\n") == lines.join("\n") and shown.last() == score
+      expect shown[lines.size].starts_with("Night {lines.size + 1}: ")
+      expect shown[lines.size].ends_with(", winner ?")
+      expect printed[at + 1] == printed[at - 1]
+      expect text.contains("Hiding now") == printed[at + 1].contains("hide)")
+      _ = others.pop()  // The question is about to be asked again.
+      latest_recap = text
+      continue
+    }
+
+    others.push(text)
+    if text.starts_with("Score: ") { score = text }
+    if text.contains("THE TRUE TRAIL") {
+      (trail, style, winner) = read_back(text)
+      lines.push("Night {lines.size + 1}: {trail}, {style}, winner {winner}")
+      dawns.push((style, winner))
+      if role == :hermes and text.contains("hid in") {
+        expect latest_recap.contains("\nHiding now would make it {style}.\n")
+      }
+    }
+
+    if text.contains("=== Night") {
+      for style in Style.all {
+        count = dawns.count(dawn => dawn.0 == style.phrase)
+        expect text.contains("remembers {count} {style.phrase} night") == (count > 0)
+      }
+    }
+  }
+
+  expect dawns.size == nights and printed.size == others.size + 2 * typed.size
+  expect others == printed_by_run(role, seed, typed, nights)
+  dawns
+}
+
+test "each recap agrees with the dawn reports and Apollo's memory, and changes nothing" {
+  set_time_limit(120s)
+  role = each(Role.hermes, :apollo)
+  dawns = expect_true_recaps(role, 28, 9)
+
+  // Every style came up before the last night, and each side won.
+  expect Set.of(dawns[..8].map(dawn => dawn.0)).size == 6
+  expect Set.of(dawns[..8].map(dawn => dawn.1)).size == 2
+}
+
+test "recaps are as true on any map, in either role" (seed: u64, is_hermes: Bool) {
+  set_time_limit(120s)
+  _ = expect_true_recaps(if is_hermes { :hermes } else { :apollo }, seed, 2)
 }

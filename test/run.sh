@@ -33,6 +33,14 @@ tail -n 1 game | grep -q 'takes the match.$' || fail "the match had no winner"
 printf 'help\nquit\n' | "$PROGRAM" apollo --seed 7 --nights 2 | sed -n '/^=== Night/,$p' >> game
 if grep '.\{81\}' game; then fail "a match printed a line that's too wide"; fi
 
+# So does the longest recap, which comes at the ninth dawn. Apollo tries commands until one is legal.
+for night in $(seq 1 9); do
+  for look in $(seq 1 6); do printf 'look m %s\n' h l n r; done
+  for cave in a b c d e f g h i j k l m n o p q r s t u v w x y; do printf 'score\ns %s\n' $cave; done
+done | "$PROGRAM" apollo --seed 7 --nights 9 > game
+grep -q '^Night 9: ?, ?, winner ?$' game || fail "expected a recap of nine nights"
+if grep '^Night' game | grep '.\{81\}'; then fail "a recap was too wide"; fi
+
 # A huge line and bytes that aren't text are only mistakes.
 { head -c 20000000 /dev/zero; printf '\n\377\376\nwalk n\r\nwalk o\nhide'; } \
   | "$PROGRAM" hermes --seed 7 > game
