@@ -41,6 +41,13 @@ pub fn run_match(edit input: io.Reader, role: Role, seed: u64, nights: NightCoun
       }
   }
 
+  // What `score` recaps is just what those dawns showed, in order, and what he remembers of them.
+  claim before run(_, _, _, memory, _, round) {
+    round.earlier.size == run.calls.size and every i, outcome in round.earlier {
+      run.calls[i].result == outcome and memory.styles[i] == Style.of(outcome.trail)
+    }
+  }
+
   // The score counts each night's verdict once, and only a finished match has a result.
   claim before words.score(points) { is_score_so_far(points) }
   claim before words.match_result(points) { is_score_so_far(points) and run.calls.size == nights }
@@ -204,6 +211,8 @@ fn hermes_turn(
   }
 
   claim if succeeds { last Night.pass_hour(left, _) returned _ and game == left }
+
+  claim before prompts.ask_order(_, _, told) { told == round }
 
   // A player who is Apollo is told only what his notebook says.
   claim if role == :apollo {

@@ -35,6 +35,9 @@ pub fn ask_order(edit input: io.Reader, game: Night, round: Round) -> Order {
     }
   }
 
+  // His recap is of this match, and of the trail as it stands.
+  claim before ask(so_far: shown) { shown == recap.for_hermes(round, game.land, game.trail) }
+
   picture = chart.for_hermes(game.trail, game.notes)
   question = words.choices(game.land, game.trail)
   (help, so_far) = (guide.hermes_help(round), recap.for_hermes(round, game.land, game.trail))
@@ -70,6 +73,8 @@ pub fn ask_path(edit input: io.Reader, notes: Notebook, round: Round) -> Footpat
     if typed is :look(path) and notes.land.paths.has(path) { succeeds and result == path }
   }
 
+  claim before ask(so_far: shown) { shown == recap.for_apollo(round) }
+
   picture = chart.for_apollo(notes)
   question = "Which path will you inspect? (look PLACE PLACE)"
   (help, so_far) = (guide.apollo_help(round), recap.for_apollo(round))
@@ -91,6 +96,8 @@ pub fn ask_cave(edit input: io.Reader, notes: Notebook, round: Round) -> Place {
   claim every ask returned typed {
     if typed is :search(place) and notes.land.caves.has(place) { succeeds and result == place }
   }
+
+  claim before ask(so_far: shown) { shown == recap.for_apollo(round) }
 
   picture = chart.for_apollo(notes)
   question =
@@ -116,6 +123,9 @@ fn ask(
   help: Str,
   so_far: Str,
 ) -> Command {
+  // `score` never reaches the game, so it can't be taken for a move or cost a turn.
+  claim if succeeds { result != :score }
+
   loop {
     Console.print(question)
     line = input.read_line() else fail Stopped.input_ended

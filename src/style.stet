@@ -28,6 +28,16 @@ pub fn Style.of(trail: Route) -> Style {
 
 // The style that the night would end with, or none if the herd isn't free to hide where it stands.
 pub fn Style.if_hidden(land: Land, trail: Route) -> Style? {
+  claim (result is not none) == (trail.stage() == :ready and trail.refusal(land, :wait) is none)
+  claim if result is not none { trail.is_in_cave(land) }
+
+  // However many hours the herd then lies there, the style is the one that was promised.
+  claim every later: Route {
+    if result is some(style) and later.moves == trail.moves and later.hour > trail.hour {
+      Style.of(later) == style
+    }
+  }
+
   if trail.stage() != :ready or trail.refusal(land, :wait) is not none { return none }
   Style.of(trail.after(:wait))
 }
