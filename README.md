@@ -18,6 +18,7 @@ A hidden pursuit for the terminal. Hermes has stolen Apollo's cattle, and has te
 | Hermes | `walk nettle`, `back olive`, `hide` | drive the herd forward or backward, or stay in a cave |
 | Apollo | `look meadow nettle`, and at dawn `search sage` | inspect a path, or search a cave |
 | Either | `routes`, `routes olive` | count the routes that are still possible, with an example for each place, or list up to 12 for one |
+| Either | `score` | in a match, recap the nights so far |
 | Either | `map`, `help`, `quit` | |
 
 Initials will do, as in `w n` or `l m n`. Here Hermes backs into the nearest cave, and gets away with it:
@@ -74,6 +75,19 @@ Score: Hermes 2, Apollo 1.
 Hermes takes the match.
 ```
 
+Type `score` at any prompt of a night to see each night's trail, style and winner so far. It costs no time. If the herd is free to hide where it stands, it also gives the style that Apollo would then remember:
+
+    printf 'w n\nb o\nhide\nw l\nw k\nscore\nquit\n' | tmp/backward-cattle hermes --seed 7 --nights 4
+
+```
+Night 1: M > N ~> O, early backward, winner Hermes
+Night 2: M > L > K, late forward, winner ?
+Hiding now would make it early forward.
+Score: Hermes 1, Apollo 0.
+```
+
+A player who is Apollo doesn't know tonight's trail, so he sees `Night 2: ?, ?, winner ?`, and no line on hiding.
+
 ## What's proved
 For every map and every way of playing:
 
@@ -101,18 +115,21 @@ For every map and every way of playing:
 - Memory never rules a route out: every route has some weight. A place's weight is that of the routes that lead there, and suspects are ranked by it, with exact ties in alphabetical order.
 - Given an hour's routes, the votes are shared among them in exactly the ratios above. That each hour's weights are made from the right routes, and looked up rightly, is only tested.
 - Each score, and the one that decides the match, counts every verdict so far once, for Apollo just when the herd was in the cave that he searched.
+- `score` is never taken for a move, a look or a search. The finished nights that it's given are just those that the dawns reported, in order, with the styles that Apollo remembers. Putting them into words is only tested.
+- The style that hiding would give is worked out just when the herd is ready and may hide, and it's the route's style however long the herd then lies there.
 
 **No peeking**
 - In a real game, each look and the search of the computer's Apollo are the ones chosen by functions that are given his notebook and nothing else. The notebook includes his memory. He searches a place that has the most weight.
 - Apollo gets exactly one look in each hour from the fifth, and the verdict is given on the cave that he chose. If a player is Apollo, those are the first path and the first cave that he names when he's asked.
 - Nothing changes the trail or the notebook between turns.
 - From dusk until he has chosen a cave, all that a player who is Apollo is shown comes from his notebook or from his two prompts. The trail can't add a line, drop one or change their order outside those prompts.
+- The recap that his prompts are given for `score` is made from the earlier dawns and the count of nights alone.
 
 The compiler also checks that a game uses no clock, setting or random number once its seed is chosen, so the same seed and commands give the same game.
 
 ### Where the proofs stop
 - A few claims assume that `Route.refusal` and `Route.can_hide_by_dawn` return, as `stet prove` says. Both are proved to end, and not to panic unless the stack runs out. That leaves the assumption that there's enough stack and memory for their search, which looks at most ten hours ahead.
-- Some also assume that the computer's Apollo returns a choice, and that a night's map, Apollo's memory and Hermes's plan can be worked out. That's only tested, as is that the weights fit in 128 bits on any map.
+- Some also assume that the computer's Apollo returns a choice, and that a night's map, Apollo's memory, Hermes's plan and a recap can be worked out. That's only tested, as is that the weights fit in 128 bits on any map.
 - The rest of the program isn't proved to end or to be free of panics.
 - Secrecy covers what's printed, and not how long it takes. Nor does it hide the seed, which is printed first, and decides the computer's trail: `watch` with the same seed shows it.
 - Apollo's two prompts are proved to be given his real notebook. That they're given nothing else of the night is only tested, since a claim can't forbid a function a new argument. So is that a night's opening lines give nothing away.
@@ -124,6 +141,7 @@ The compiler also checks that a game uses no clock, setting or random number onc
 
 ## What's only tested
 - That the dawn report shows the true trail and what Apollo thought in each hour. Both are read back from the reports of random games.
+- That each line of `score` agrees with its dawn report and with what Apollo remembers, and that a match prints the same with `score` as without it, apart from the recaps and the questions that follow them. Both are read back from random matches, in both roles.
 - That the role, the seed and the number of nights on the command line are the ones played, and that a typed line is read as the right command.
 - The maps, the percentages, who is named the winner of a night or a match and all else that's printed, the exit codes, and how a tie between caves is broken.
 - That on later nights the computer's Hermes draws each style about as often, and drives the trail that he drew however Apollo plays.
