@@ -124,7 +124,7 @@ fn ask(
   so_far: Str,
 ) -> Command {
   // `score` never reaches the game, so it can't be taken for a move or cost a turn.
-  claim if succeeds { result != :score }
+  claim if succeeds { last command.parse returned result and result != :score }
 
   loop {
     Console.print(question)
