@@ -96,31 +96,31 @@ For every map and every way of playing:
 - An order is refused only if it breaks a rule under "How to play", or leaves no way to a cave by dawn.
 - Hermes is never left without a move, and at dawn the herd is in a cave.
 - On a first night, the computer's Hermes doesn't hide before hour 8 unless he must.
-- A player who is Hermes is asked whenever the herd is ready, and it obeys his first legal command.
+- A player who is Hermes is asked whenever the herd is ready, and it obeys the first legal order that his prompt hands to the game.
 
 **The tracks**
 - Every hoofprint matches exactly one recorded move, in its path and hour. It points the way that the herd went, or the opposite way if it went backward. Every move has its hoofprint.
 - The ground never lies: a path looks bare just when it is, and the direction and age that Apollo sees are true of its prints.
 
-**Apollo's notebook**
+**Apollo's notebook**, which holds the map, the hour, his memory, his clues and the routes that they allow
 - The true route is always among those that Apollo still considers possible, and the herd's place is among his suspects.
 - Each hour, his routes branch by every order that Hermes could have given, and by no other. A clue then removes just the routes that contradict it.
 - He counts no route twice.
 - His notebook changes only as time passes and by what he finds on the path that he inspects. Hermes's orders have no other effect on it.
 
 **A match**
-- Its nights are played in turn, in one role, each on the next seed's map, until all are done or one is stopped. The computer's Hermes starts each with nothing but the seed and the night's number.
+- Its nights are played in turn, in one role, each on the next seed's map, until all are done or one is stopped. The computer's Hermes is set up for each from just the seed and the night's number.
 - Every route is given the style that the rules say.
 - Apollo's memory holds exactly the styles of the trails that this match's earlier dawns reported. It doesn't change during a night, so nothing of tonight's trail reaches it.
 - Memory never rules a route out: every route has some weight. A place's weight is that of the routes that lead there, and suspects are ranked by it, with exact ties in alphabetical order.
-- Given an hour's routes, the votes are shared among them in exactly the ratios above. That each hour's weights are made from the right routes, and looked up rightly, is only tested.
-- Each score, and the one that decides the match, counts every verdict so far once, for Apollo just when the herd was in the cave that he searched.
-- `score` is never taken for a move, a look or a search. The finished nights that it's given are just those that the dawns reported, in order, with the styles that Apollo remembers. Putting them into words is only tested.
-- The style that hiding would give is worked out just when the herd is ready and may hide, and it's the route's style however long the herd then lies there.
+- Given an hour's routes and the remembered styles, the votes are shared exactly as described above. That the right routes and styles go in, and that each route then gets its own share, is only tested.
+- Every score, including the final one, counts each finished night once. The point is Apollo's just when the herd was in the cave that he searched.
+- `score` is never taken for a move, a look or a search. The finished nights that it's given are just those that the dawns reported, in order, with the styles that Apollo remembers.
+- The style worked out for `Hiding now` is the one that the trail would have at dawn. That `score` shows it, just when the herd is free to hide, is only tested.
 
 **No peeking**
-- In a real game, each look and the search of the computer's Apollo are the ones chosen by functions that are given his notebook and nothing else. The notebook includes his memory. He searches a place that has the most weight.
-- Apollo gets exactly one look in each hour from the fifth, and the verdict is given on the cave that he chose. If a player is Apollo, those are the first path and the first cave that he names when he's asked.
+- The computer's Apollo chooses each look, and his search, from his notebook alone. He searches a place that has the most weight.
+- Apollo gets exactly one look in each hour from the fifth, and the verdict is given on the cave that he chose. If a player is Apollo, those are the first real path and the first cave that his prompts hand to the game.
 - Nothing changes the trail or the notebook between turns.
 - From dusk until he has chosen a cave, all that a player who is Apollo is shown comes from his notebook or from his two prompts. The trail can't add a line, drop one or change their order outside those prompts.
 - The recap that his prompts are given for `score` is made from the earlier dawns and the count of nights alone.
@@ -129,11 +129,13 @@ The compiler also checks that a game uses no clock, setting or random number onc
 
 ### Where the proofs stop
 - A few claims assume that `Route.refusal` and `Route.can_hide_by_dawn` return, as `stet prove` says. Both are proved to end, and not to panic unless the stack runs out. That leaves the assumption that there's enough stack and memory for their search, which looks at most ten hours ahead.
-- Some also assume that the computer's Apollo returns a choice, and that a night's map, Apollo's memory, Hermes's plan and a recap can be worked out. That's only tested, as is that the weights fit in 128 bits on any map.
+- Some also assume that the computer's Apollo returns a choice, and that a night's map, Apollo's memory, Hermes's plan and a recap can be worked out. That's only tested. So is that the weights never overflow.
 - The rest of the program isn't proved to end or to be free of panics.
+- That a prompt reads each typed line rightly, and drops no move, look or search, is only tested.
+- That the computer's Hermes plays each night as he was set up for it is only tested. The rule about hour 8 relies on that.
 - Secrecy covers what's printed, and not how long it takes. Nor does it hide the seed, which is printed first, and decides the computer's trail: `watch` with the same seed shows it.
 - Apollo's two prompts are proved to be given his real notebook. That they're given nothing else of the night is only tested, since a claim can't forbid a function a new argument. So is that a night's opening lines give nothing away.
-- The proofs are about the notebook, the trail and which of them each text is made from. They don't say that the text is right.
+- The proofs are about the notebook and the trail. They don't say that any chart, report or recap shows them rightly.
 
 ## What's checked as it runs
 - That a cave can be reached from the Meadow, as each night begins.
@@ -142,7 +144,7 @@ The compiler also checks that a game uses no clock, setting or random number onc
 ## What's only tested
 - That the dawn report shows the true trail and what Apollo thought in each hour. Both are read back from the reports of random games.
 - That each line of `score` agrees with its dawn report and with what Apollo remembers, and that a match prints the same with `score` as without it, apart from the recaps and the questions that follow them. Both are read back from random matches, in both roles.
-- That the role, the seed and the number of nights on the command line are the ones played, and that a typed line is read as the right command.
+- That the role, the seed and the number of nights on the command line are the ones played.
 - The maps, the percentages, who is named the winner of a night or a match and all else that's printed, the exit codes, and how a tie between caves is broken.
 - That on later nights the computer's Hermes draws each style about as often, and drives the trail that he drew however Apollo plays.
 - How well the computer plays. On a single night its Apollo beats its Hermes about seven times out of ten. Two walks and `hide` beat him on about three first nights in four, but on only about one second night in nine.
