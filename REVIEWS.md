@@ -25,3 +25,24 @@ In a scratch copy with these five slips, all 170 claims were still proved. The c
 - Only the first remembered trail gets a vote.
 - `score` never prints its `Hiding now` line.
 - The dawn chart draws Apollo's first route as the true trail.
+
+## 2027-01-06, at b40b909
+**No bug found.** This review looked where the one above didn't. It didn't go over what README.md calls proved again.
+
+### What was tried
+- What a player sees during the night, at 3,125 prompts of 160 matches in both roles, against another new model. The two agreed on the chart and `map`, Apollo's list of clues and their hours, `routes`, `routes PLACE` for all 25 places, and the reason given for every illegal move. For Apollo, the model had only the map, his clues and the earlier dawns. No line was over 80 columns.
+- Live play. Those matches began at the question about the role, and were answered a line at a time, half on a terminal and half through pipes. Also Ctrl-D, an interrupt, stopping and resuming, a lost terminal, pasted commands, input that comes a byte at a time, and five idle minutes.
+- The maps of seeds 0 to 29,999 keep every rule in NOTES.md. On each of the first 3,000, all six styles and all eight caves are possible.
+- The computer's Apollo, over 600 nights. He never chose a path that could tell him nothing while another could tell him something. The best possible last look would win him under one more night in 200.
+- The computer's Hermes. Over 5,000 matches, his second night's style didn't predict his third's. Over 1,800, his trails were spread evenly within their style.
+- Older builds. 300 single nights print exactly what they did before there were matches. 300 matches print what they did before `score`, apart from its line in the list of commands. A seed that was chosen at random replays the same match.
+
+### For the owner to decide
+- **Should a player be warned that the percentages mislead against the computer's Hermes?** From the second night he has no habits, but the weights expect him to repeat himself. So the computer's Apollo does worse than on the first night, and a player who trusts a high percentage is usually wrong. Both follow the rules as the owner set them, so it isn't a bug, and 100% was always right. These are from 5,000 matches of `watch`:
+
+  | | Night 1 | Night 2 | Night 3 |
+  |-|-|-|-|
+  | Apollo wins | 70% | 38% | 45% |
+  | A cave shown at 80% to 99% at dawn holds the herd | 89% | 35% | 45% |
+
+- **Should `search Sage Cave` be a command?** The game calls the place `Sage Cave`, but answers that line with `That isn't a command`. It costs no time, and `search sage` works.
