@@ -1,4 +1,6 @@
 // These tests run the real main on a simulated machine.
+import codec
+import sha256
 import server/scenarios { run_command }
 import ./terrain
 import ./chart
@@ -477,5 +479,54 @@ test "score at every prompt adds only its recaps and the questions that follow t
     }
 
     expect rest == transcript("hermes --nights 4", typed)
+  })
+}
+
+const warning = "The percentages expect a repeat, but Hermes draws each night's style at random.\n"
+  + "Only 100% is sure.\n"
+
+// Stands for a whole match, which is too long to write out. `sha256sum` gives the same.
+fn digest(printed: Str) -> Text { codec.hex(sha256.sha256(printed)) }
+
+test "on a later night, a player who is Apollo is warned that 97% may be wrong" with scenarios {
+  set_time_limit(120s)
+  with_game(() => {
+    typed = "l h m\nl h i\nl c h\nl b g\nl b c\nl b g\ns g\n"
+      + "l h m\nl g h\nl c h\nl i j\nl e j\nl g l\ns a\n"
+    printed = run_command("apollo --seed 78 --nights 2", input: typed).stdout
+    second = after(printed, "\n=== Night 2 of 2 (seed 79) ===\n")
+    expect second.starts_with("Apollo remembers 1 late backward night.\n{warning}\n== Hour 1 ")
+    expect second.contains("\n36 routes left. Most suspected: Alder 97%, Ivy 3%.\n\n== Dawn ==")
+    expect second.ends_with(
+      "The cattle are in Ivy Cave. Hermes wins!\nScore: Hermes 1, Apollo 1.\nThe match is drawn.\n"
+    )
+
+    expect printed.count(warning) == 1
+    expect digest(printed.replace(warning, ""))
+      == "3be244a2e38c24d7f3c4c19471e7584cba8435f078aefaae4f75a18c92666a65"
+  })
+}
+
+test "a watcher is warned between what Apollo remembers and each later map" with scenarios {
+  set_time_limit(120s)
+  with_game(() => {
+    printed = transcript("watch --nights 3", [])
+    for (seed, remembered) in [(8, "1 late backward night"), (9, "2 late backward nights")] {
+      map = chart.draw(terrain.generate(u64(seed)), :wide).join("\n")
+      expect printed.contains("\nApollo remembers {remembered}.\n{warning}{map}\n")
+    }
+
+    expect printed.count(warning) == 2
+    expect digest(printed.replace(warning, ""))
+      == "e07b8ba37521601a50e30016f7db5b372307c10643927e16611d2b2f9f95b8d2"
+  })
+}
+
+test "a player who is Hermes picks his own style, so his match has no warning" with scenarios {
+  set_time_limit(120s)
+  with_game(() => {
+    printed = transcript("hermes --nights 3", three_nights)
+    expect not printed.contains(warning)
+    expect digest(printed) == "234cc5dc83d653ec63a4b9e0f68512d535da3f4a9241e6055b171887ab7be793"
   })
 }
