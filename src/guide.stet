@@ -71,6 +71,11 @@ pub fn apollo_help(round: Round) -> Text {
     + "A percentage is the share of the possible routes that lead to a place."
 }
 
+pub const percentage_warning = """
+  The percentages expect a repeat, but Hermes draws each night's style at random.
+  Only 100% is sure.
+  """
+
 pub const dawn_heading = "\n== Dawn =="
 
 pub const not_now = "You can't do that now. Type help for the commands."

@@ -304,3 +304,35 @@ test "recaps are as true on any map, in either role" (seed: u64, is_hermes: Bool
   set_time_limit(120s)
   _ = expect_true_recaps(if is_hermes { :hermes } else { :apollo }, seed, 2)
 }
+
+// Each night that the computer's Hermes plays against a memory has the warning once, straight after
+// what Apollo remembers and before any percentage. No other night has it.
+fn expect_due_warnings(role: Role, seed: u64, nights: NightCount) {
+  typed = List
+    .filled_by(nights, i => commands_for_night(role, seed +% u64(i), i + 1))
+    .flat_map(each => each)
+  printed = printed_by_run(role, seed, typed, nights).join("\n")
+  shown = printed.split_text("=== Night ").list()[1..]
+  expect shown.size == nights
+  for earlier_count, night in shown {
+    is_due = role != :hermes and earlier_count > 0
+    expect night.count(guide.percentage_warning) == if is_due { 1 } else { 0 }
+    if night.cut_text("\n{guide.percentage_warning}\n") is (before, some(rest)) {
+      expect before.lines()[1..].all(line => line.starts_with("Apollo remembers "))
+      expect before.contains("Apollo remembers ") and not rest.contains("Apollo remembers ")
+    }
+  }
+}
+
+test "on any map, the role and the night's number alone decide who is warned" (
+  seed: u64,
+  role: Role,
+) {
+  set_time_limit(120s)
+  expect_due_warnings(role, seed, 2)
+}
+
+test "they decide it all through the longest match, whatever Apollo remembers" {
+  set_time_limit(120s)
+  expect_due_warnings(each(Role.all), 28, 9)
+}
