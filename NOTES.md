@@ -20,6 +20,7 @@ SPEC.md is a short brief, so these were decided here.
 10. The score counts each night's verdict once.
 11. Typing `score` changes nothing. The match goes on exactly as it would have.
 12. A finished night's line in `score` agrees with that night's dawn report, and with what Apollo remembers of it.
+13. The warning about percentages depends on the role and the night's number alone, so it gives nothing of tonight's trail away.
 
 ## Other rules
 - A map is 5 by 5, with the Meadow in the middle and 35 of the 40 possible paths. Every place can be reached, none is a dead end, and no cave is next to the Meadow or another cave.
@@ -31,6 +32,7 @@ SPEC.md is a short brief, so these were decided here.
 - Apollo remembers the style of each dawn's trail, whoever won. A night's opening lists them as early, midway, late, with forward before backward.
 - In each hour, one vote is shared equally among all the routes that Hermes could have taken by then, ignoring clues. Each remembered trail adds a vote, shared equally among those of its style, or lost if there are none. A route that a clue rules out takes its weight away with it.
 - A percentage is a place's share of the weight that's left, so with nothing remembered it counts every possible route equally. Suspects are ranked by weight, with exact ties in alphabetical order. Counts of routes are plain counts.
+- In `apollo` and `watch`, the warning about percentages comes straight after the last `Apollo remembers` line. A player who is Hermes never gets it.
 - In a match, `help` also lists `score`, and explains styles and what a percentage means.
 - A match lists the commands on the first night only, and on `help`. In `watch`, each night begins with its map.
 - `score` is a command at every prompt of a night, in a match of two nights or more. It has no short form, and nothing may follow it. It prints each night's trail, style and winner, oldest first and with `?` for what isn't known yet, and then the score of the finished nights.

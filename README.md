@@ -49,6 +49,7 @@ Apollo remembers the style of every trail that the match has shown at dawn, so r
 - In each hour, one vote is shared equally among all the routes that Hermes could have taken by then. Each remembered trail adds a vote, shared among those of its style, or lost if there are none. A route that a clue rules out takes its weight away with it.
 - A percentage is a place's share of the weight that's left. The computer's Apollo chooses his looks by weight, and searches the cave that has the most.
 - From the second night, the computer's Hermes draws a style, and drives a random trail of that style.
+- **So against him the percentages can mislead.** They expect a repeat, and he draws each night's style at random. On a second night, a cave shown at 80% to 99% at dawn holds the herd only about one time in three. Only 100% is sure. In `apollo` and `watch`, every night after the first opens with a warning of this.
 
 Here Hermes hides early three nights running, and on the third Apollo is waiting for it:
 

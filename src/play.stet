@@ -187,6 +187,8 @@ fn introduce(role: Role, land: Land, round: Round) {
     Console.print called and Console.print.calls[0].args.t == guide.percentage_warning
   }
 
+  if role != :hermes and round.night > 1 { Console.print(guide.percentage_warning) }
+
   match role {
     :watch => Console.print(chart.draw(land, :wide).join("\n"))
     _ if round.night > 1 => {}
