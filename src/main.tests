@@ -530,3 +530,54 @@ test "a player who is Hermes picks his own style, so his match has no warning" w
     expect digest(printed) == "234cc5dc83d653ec63a4b9e0f68512d535da3f4a9241e6055b171887ab7be793"
   })
 }
+
+test "at dawn, a cave can be asked about and searched by its whole name" with scenarios {
+  set_time_limit(120s)
+  with_game(() => {
+    looks = won_as_apollo[..6]
+    printed = transcript("apollo", looks + ["routes Sage Cave", "search Sage Cave"])
+    expect printed.contains(")\n154 routes to Sage:\n")
+    expect printed.ends_with("Apollo searches Sage Cave, and finds his cattle. Apollo wins!\n")
+    expect printed == transcript("apollo", looks + ["routes sage", "search sage"])
+    expect printed == transcript("apollo", looks + ["routes sage", "s s CAVE"])
+  })
+}
+
+const no_such_place = "No place on the map has that name."
+
+test "the word cave names no place, and makes no slip right" with scenarios {
+  set_time_limit(120s)
+  slips: List<(Str, Str)> = [
+    ("search nettle cave", "Nettle is a pasture, and the herd is in a cave."),
+    ("search cave", no_such_place),
+    ("routes cave", no_such_place),
+    ("search zeus cave", no_such_place),
+    ("search sage c", not_a_command),
+    ("search sage cave cave", not_a_command),
+    ("look sage cave", not_a_command),
+    ("hide cave", not_a_command),
+  ]
+  with_game(() => {
+    question = "Which cave will you search? (search A/D/G/O/P/S/W/Y)"
+    printed = transcript("apollo", won_as_apollo[..6] + slips.map(slip => slip.0) + ["quit"])
+    expect after(printed, "{question}\n").lines() == slips.flat_map(slip => [slip.1, question])
+  })
+}
+
+test "either end of a path can be called a cave" with scenarios {
+  line = each("look Nettle Olive Cave", "look Olive Cave Nettle", "l Nettle-Olive Cave")
+  with_game(() => {
+    expect transcript("apollo", [line, "quit"])
+      .contains(")\nApollo inspects Nettle-Olive: cool prints pointing to Nettle (hours 1-3).\n")
+  })
+}
+
+test "Hermes can drive the herd to a cave by its whole name" with scenarios {
+  set_time_limit(120s)
+  with_game(() => {
+    expect transcript("hermes", ["walk nettle", "back Olive Cave", "hide"])
+      == transcript("hermes", first_night)
+    expect transcript("hermes", ["walk nettle", "walk Olive Cave", "hide"])
+      .contains("\nHermes walks the herd from Nettle to Olive.\n")
+  })
+}
