@@ -29,3 +29,38 @@ test "every place can be named by its name or its initial" (to: Place) {
 test "any bytes are a command or a mistake" (line: List<u8>) {
   _ = parse(line) catch _ {}
 }
+
+fn outcome(line: Str) -> (Command?, Mistake?) {
+  typed = parse(line) catch mistake { return (none, mistake) }
+  (typed, none)
+}
+
+// What a player might put where a place belongs, and whether the word cave then follows it.
+type Spelling = whole(Place) | initial(Place) | misspelled(Place) | clover
+data Mention { spelling: Spelling, has_cave: Bool, capitals: [Bool; 4] }
+type Mentions = List<Mention> where it.size <= 3
+
+fn Mention.place(self) -> Text {
+  match @spelling {
+    :whole(place) => terrain.name(place)
+    :initial(place) => terrain.initial(place)
+    :misspelled(place) => "{terrain.name(place)}z"
+    :clover => "c"
+  }
+}
+
+fn Mention.in_full(self) -> Text {
+  letters = List.filled_by(4, i => Text((if @capitals[i] { "CAVE" } else { "cave" })[i..i + 1]))
+  if @has_cave { "{@place()} {letters.join("")}" } else { @place() }
+}
+
+test "cave after any of a line's places changes neither its command nor its mistake" (
+  mentions: Mentions,
+) {
+  for verb in "walk w back b look l search s routes r hide score map help ? quit moo".words() {
+    for gap in [" ", "-"] {
+      expect outcome("{verb} {mentions.map(mention => mention.in_full()).join(gap)}")
+        == outcome("{verb} {mentions.map(mention => mention.place()).join(gap)}")
+    }
+  }
+}

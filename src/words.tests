@@ -1,3 +1,4 @@
+import ./command
 import ./fixtures { at, back, between, night_after, route_of, walk }
 
 expect share(0, 7) == "0%" and share(7, 7) == "100%"
@@ -90,4 +91,35 @@ test "a night opens with the styles that Apollo remembers, in their own order" {
     "Apollo remembers 1 late forward night.",
     "Apollo remembers 1 late backward night.",
   ]
+}
+
+// The part of a sentence that's between two others.
+fn part(sentence: Str, before: Str, after: Str) -> Text {
+  rest = sentence.cut_text(before).1 else panic("the sentence has changed")
+  rest.cut_text(after).0
+}
+
+test "a place or a path can be typed just as a sentence has it" (seed: u64, searched: Place) {
+  set_time_limit(120s)
+  trail = fixtures.trail_for(seed)
+  var names = List<(Text, Place)>()
+  names.push((part(verdict(trail, searched), "searches ", ","), searched))
+  names.push((part(verdict(trail, terrain.meadow), "cattle are in ", "."), trail.place()))
+  if trail.stage() == :hidden {
+    names.push((part(latest_hour(trail), " in ", "."), trail.place()))
+  }
+
+  for made in trail.moves {
+    names.push((part(move(made), " to ", "."), made.to))
+    path = part(inspection(Clue { hour: 10, path: made.path(), finding: :bare }), "inspects ", ":")
+    expect command.parse("look {path}") == :look(made.path())
+  }
+
+  for (printed, place) in names {
+    expect command.parse("walk {printed}") == :drive(place, :forward)
+    expect command.parse("back {printed}") == :drive(place, :backward)
+    expect command.parse("search {printed}") == :search(place)
+    expect command.parse("routes {printed}") == :routes(place)
+    expect command.parse("look {printed} {printed}") == :look(terrain.path_between(place, place))
+  }
 }
