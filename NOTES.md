@@ -21,6 +21,7 @@ SPEC.md is a short brief, so these were decided here.
 11. Typing `score` changes nothing. The match goes on exactly as it would have.
 12. A finished night's line in `score` agrees with that night's dawn report, and with what Apollo remembers of it.
 13. The warning about percentages depends on the role and the night's number alone, so it gives nothing of tonight's trail away.
+14. A place can be typed as the game prints it, and adding `Cave` after it never changes what a command does.
 
 ## Other rules
 - A map is 5 by 5, with the Meadow in the middle and 35 of the 40 possible paths. Every place can be reached, none is a dead end, and no cave is next to the Meadow or another cave.
@@ -42,6 +43,7 @@ SPEC.md is a short brief, so these were decided here.
 - The computer's Apollo uses the weights to choose his looks, and searches the cave with the most weight. A tie goes to the first in the alphabet.
 - The seed is printed, and is no secret from a player who is Apollo.
 - `routes PLACE` lists the first 12 routes and counts the rest, which may include the true one.
+- The whole word `cave` may follow a pasture or a misspelled place too, and the line gets the answer that it would without it. `cave` alone is read as a misspelled place, so `search cave cave` is answered like `search cave`. `c` always means Clover.
 - A typed line may be of any length.
 - A mistyped or refused command costs no time.
 - The exit code is 0 for a finished game, whoever wins, and for `quit`. It's 1 if the input ends first, and 2 for a wrong argument or unreadable input. A `quit` or the end of input stops a whole match, with no result. Output that can't be written turns a 0 into 101, and a closed pipe ends the game with 141.

@@ -21,7 +21,9 @@ A hidden pursuit for the terminal. Hermes has stolen Apollo's cattle, and has te
 | Either | `score` | in a match, recap the nights so far |
 | Either | `map`, `help`, `quit` | |
 
-Initials will do, as in `w n` or `l m n`. Here Hermes backs into the nearest cave, and gets away with it:
+Initials will do, as in `w n` or `l m n`. The word `cave` may follow any place once, in any capitals, and changes nothing, so `search Sage Cave` is `search sage`.
+
+Here Hermes backs into the nearest cave, and gets away with it:
 
     printf 'walk nettle\nback olive\nhide\n' | tmp/backward-cattle hermes --seed 7
 

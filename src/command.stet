@@ -20,7 +20,7 @@ pub type Mistake = unknown_command | unknown_place
 pub fn parse(line: [u8]) -> Command {
   // A path is printed as Nettle-Olive, so it can be typed that way too.
   lowered = line.lower_ascii().utf8_lossy().replace("-", " ")
-  match lowered.words().list() {
+  match without_cave_suffixes(lowered.words().list()) {
     ["walk" | "w", to] => :drive(place(to), :forward)
     ["back" | "b", to] => :drive(place(to), :backward)
     ["hide"] => :hide
@@ -34,6 +34,20 @@ pub fn parse(line: [u8]) -> Command {
     ["quit"] => :quit
     else => fail Mistake.unknown_command
   }
+}
+
+// A cave is printed as Sage Cave, so that word may follow any place once, and adds nothing. The
+// first two words follow no place, so they're kept.
+fn without_cave_suffixes(words: [Str]) -> List<Str> {
+  var kept = List<Str>(), was_suffix = false
+  for at, word in words {
+    is_suffix = at >= 2 and word == "cave"
+    if is_suffix and was_suffix { fail Mistake.unknown_command }
+    if not is_suffix { kept.push(word) }
+    was_suffix = is_suffix
+  }
+
+  kept
 }
 
 pub fn parse_role(line: [u8]) -> Role? {

@@ -17,6 +17,13 @@ expect parse("walk z") fails :unknown_place
 expect parse("walk") fails :unknown_command
 expect parse("walk n o") fails :unknown_command
 expect parse("") fails :unknown_command
+expect parse("look sage c") == :look(between('C', 'S'))
+expect parse("look cave sage") fails :unknown_place
+expect parse("search cave cave") fails :unknown_place
+expect parse("look sage cave cave") fails :unknown_command
+expect parse("search sage caves") fails :unknown_command
+expect parse("cave search sage") fails :unknown_command
+expect parse("score cave") fails :unknown_command
 
 expect parse_role(" Apollo ") == :apollo and parse_role("h") == :hermes
 expect parse_role("") is none and parse_role("zeus") is none
