@@ -22,6 +22,7 @@ SPEC.md is a short brief, so these were decided here.
 12. A finished night's line in `score` agrees with that night's dawn report, and with what Apollo remembers of it.
 13. The warning about percentages depends on the role and the night's number alone, so it gives nothing of tonight's trail away.
 14. A place can be typed as the game prints it, and adding `Cave` after it never changes what a command does.
+15. A place shown at 100% is the one that the true route leads to.
 
 ## Other rules
 - A map is 5 by 5, with the Meadow in the middle and 35 of the 40 possible paths. Every place can be reached, none is a dead end, and no cave is next to the Meadow or another cave.

@@ -109,6 +109,7 @@ For every map and every way of playing:
 - The true route is always among those that Apollo still considers possible, and the herd's place is among his suspects.
 - Each hour, his routes branch by every order that Hermes could have given, and by no other. A clue then removes just the routes that contradict it.
 - He counts no route twice.
+- A share is written as 100% just when it's the whole weight, and a place that has the whole weight is the one that the true route leads to in that hour. That each chart and line puts the right share by the right place is only tested.
 - His notebook changes only as time passes and by what he finds on the path that he inspects. Hermes's orders have no other effect on it.
 
 **A match**

@@ -138,3 +138,40 @@ test "the report ends with the verdict on the cave that was searched" (seed: u64
   searched = game.land.caves[Int(choice) % 8]
   expect report(game, searched).ends_with("\n\n{words.verdict(game.trail, searched)}")
 }
+
+// The places with 100% under them, on a chart whose first place is centered at this column.
+fn certain_on_chart(picture: Str, left: Int, step: Int) -> List<Place> {
+  lines = picture.split('\n').list()
+  terrain.all_places().filter(place => {
+    x = left + place % 5 * step
+    lines[place / 5 * 3 + 1].pad_end(80)[x - 3..x + 4].contains("100%")
+  })
+}
+
+test "wherever a place is shown at 100%, the true route leads to it" {
+  set_time_limit(120s)
+  remembered = each(List<Style>(), [:late_backward], [:early_forward, :early_forward])
+  var certain_dawns = 0
+  for seed in 0..12 {
+    hours = random_hours(u64(seed), remembered)
+    printed = report(hours[9], searched: hours[9].land.caves[0])
+    for i, game in hours {
+      here = game.trail.place()
+      is_certain = game.notes.routes.all(candidate => candidate.place() == here)
+      places: List<Place> = if is_certain { [here] } else { [] }
+      expect certain_on_chart(chart.for_apollo(game.notes), 6, 15) == places
+      expect certain_on_chart(chart.for_hermes(game.trail, game.notes), 6, 15) == places
+      for text in [words.suspicion(game.notes), table_rows(printed)[i].join(" ")] {
+        expect text.contains("100%") == is_certain
+        expect text.count("100%") == text.count("{name(here)} 100%")
+      }
+
+      if game.is_dawn() {
+        expect certain_on_chart(printed.lines()[2..].join("\n"), left_column_width + 3, 7) == places
+        if is_certain { certain_dawns += 1 }
+      }
+    }
+  }
+
+  expect 0 < certain_dawns < 12
+}

@@ -3,7 +3,7 @@
 import ./memory { Memory }
 import ./notebook { Notebook }
 import ./route { Move, Order, Route, last_hour }
-import ./terrain { Footpath, Land }
+import ./terrain { Footpath, Land, Place }
 import ./tracks { Clue, Hoofprint }
 
 pub type Night {
@@ -43,6 +43,12 @@ spec fn is_print_of(print: Hoofprint, move: Move) -> Bool {
     } else {
       print.heel == move.from and print.toe == move.to
     }
+}
+
+// Whatever Apollo remembers, a place that has all the weight is where the true route leads.
+pub proof fn certainty_is_true(game: Night, place: Place) {
+  weights = game.notes.suspicions()
+  claim if weights[place] == weights.sum() { place == game.trail.place() }
 }
 
 pub fn Night.new(land: Land, memory: Memory = Memory.empty()) -> Night {

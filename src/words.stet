@@ -12,6 +12,7 @@ const routes_listed = 12
 // A whole percentage that never rounds a chance away, or up to a certainty.
 pub fn share(weight: Weight, total: Weight) -> Text {
   require 0 <= weight <= total and total > 0
+  claim (result == "100%") == (weight == total)
 
   percent = (weight * 100 + total / 2) / total
   if percent == 0 and weight > 0 { return "<1%" }
