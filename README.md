@@ -46,7 +46,7 @@ The cattle are in Olive Cave. Hermes wins!
 ## A match
 `--nights N`, from 1 to 9, plays N nights in one role, each on the next seed's map. Each verdict is a point, and whoever has more at the end takes the match.
 
-Apollo remembers the style of every trail that the match has shown at dawn, so repeating yourself gets you caught.
+Apollo remembers the style of every trail that the match has shown at dawn. That memory catches a Hermes who keeps hiding early or midway, and costs a late one little.
 - A route is **early** if the herd's first hour in hiding is hour 5 or before, **midway** if that's hour 6 or 7, and otherwise **late**. It's **forward** if it has no backward stretch, and otherwise **backward**. During the night it's judged as it stands.
 - In each hour, one vote is shared equally among all the routes that Hermes could have taken by then. Each remembered trail adds a vote, shared among those of its style, or lost if there are none. A route that a clue rules out takes its weight away with it.
 - A percentage is a place's share of the weight that's left. The computer's Apollo chooses his looks by weight, and searches the cave that has the most.
@@ -152,5 +152,6 @@ The compiler also checks that a game uses no clock, setting or random number onc
 - The maps, the percentages, who is named the winner of a night or a match and all else that's printed, the exit codes, and how a tie between caves is broken.
 - That on later nights the computer's Hermes draws each style about as often, and drives the trail that he drew however Apollo plays.
 - How well the computer plays. On a single night its Apollo beats its Hermes about seven times out of ten. Two walks and `hide` beat him on about three first nights in four, but on only about one second night in nine.
+- What memory costs a Hermes who drives random trails of one style. With an early or midway style he wins at least half of his first nights, and at most one fifth night in ten. With a late one he keeps at least two thirds of his wins.
 
 Apollo's whole list of routes, and each place's share of the weight, are also compared, hour by hour, with a separate model of the rules.
