@@ -1,11 +1,7 @@
 # Notes
 
 ## Open questions
-SPEC.md is a short brief, so these were decided here.
-- **How does the pursuit end?** Always at dawn, when Apollo searches one cave. He can't catch the herd during the night, so every finished game prints the trail.
-- **What does Apollo inspect?** One path an hour, anywhere on the map. If he saw all the paths at a place, an odd number of tracks would give the herd away, and their direction wouldn't matter.
-- **Which hour does a backward stretch's hoofprint have?** The first of its two, which is the hour recorded for the move.
-- **What does `score` tell a player who is Apollo about tonight?** Nothing, even at the dawn prompt. The ticket shows tonight's trail and style "as they stand", but for him that would break rule 2. So his line is always like `Night 2: ?, ?, winner ?`, and he never gets the `Hiding now` line, which would tell him that the herd is at a cave.
+- **Are a chart's brackets part of a cave's name?** Taken as no: they're the map's mark for a cave, as `*` is for the herd. So rule 14 doesn't cover them, and `search [Sage]` gets `No place on the map has that name.`
 
 ## Rules that must always hold
 1. The true route is always among those that Apollo still considers possible.
@@ -26,9 +22,11 @@ SPEC.md is a short brief, so these were decided here.
 
 ## Other rules
 - A map is 5 by 5, with the Meadow in the middle and 35 of the 40 possible paths. Every place can be reached, none is a dead end, and no cave is next to the Meadow or another cave.
+- The pursuit always ends at dawn, when Apollo searches one cave. He can't catch the herd during the night, so every finished game prints the trail.
 - A move that would leave the herd in the open at dawn is refused, so Apollo doesn't consider such routes either.
+- A backward stretch's hoofprint has the first of its two hours, which is the hour recorded for the move.
 - In each hour Hermes moves first. A stretch's prints can be found from the hour in which it begins, and a herd that's halfway along counts as being where it's heading.
-- Apollo may inspect a path again. It may have been crossed since, or its prints may have aged enough to date them better.
+- Apollo inspects one path an hour, anywhere on the map, and may inspect a path again. It may have been crossed since, or its prints may have aged enough to date them better.
 - `--nights N`, from 1 to 9, plays N nights in one role, each on the next seed's map, with 0 following the largest. All are played, even once the match is decided. A single night has no opening line, score or result.
 - A route's style is early if the herd's first hour in hiding is hour 5 or before, midway if that's hour 6 or 7, and otherwise late. It's also forward, or backward if it has any backward stretch. A route is judged as it stands, so it's late until the herd has spent an hour in hiding. Arriving at a cave isn't yet hiding.
 - Apollo remembers the style of each dawn's trail, whoever won. A night's opening lists them as early, midway, late, with forward before backward.
@@ -38,6 +36,7 @@ SPEC.md is a short brief, so these were decided here.
 - In a match, `help` also lists `score`, and explains styles and what a percentage means.
 - A match lists the commands on the first night only, and on `help`. In `watch`, each night begins with its map.
 - `score` is a command at every prompt of a night, in a match of two nights or more. It has no short form, and nothing may follow it. It prints each night's trail, style and winner, oldest first and with `?` for what isn't known yet, and then the score of the finished nights.
+- `score` tells a player who is Apollo nothing about tonight, even at the dawn prompt. His line is always like `Night 2: ?, ?, winner ?`, and he never gets the `Hiding now` line.
 - When the herd is free to hide where it stands, `score` also tells Hermes the style that the night would then be remembered by.
 - A player who is Hermes sees where Apollo looks, and what he suspects.
 - On a first night, the computer's Hermes moves at random, and doesn't hide before hour 8 unless he must. On each later night he draws one of the styles that the map allows, all equally likely, and drives any trail of that style, all equally likely. His trails depend on the seed and the night alone, and not on how Apollo plays.
