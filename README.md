@@ -118,6 +118,7 @@ For every map and every way of playing:
 - Apollo's memory holds exactly the styles of the trails that this match's earlier dawns reported. It doesn't change during a night, so nothing of tonight's trail reaches it.
 - Memory never rules a route out: every route has some weight. A place's weight is that of the routes that lead there, and suspects are ranked by it, with exact ties in alphabetical order.
 - Given an hour's routes and the remembered styles, the votes are shared exactly as described above. That the right routes and styles go in, and that each route then gets its own share, is only tested.
+- In `apollo` and `watch`, every night after the first gives the warning about percentages before any hour is played. That it comes straight after what Apollo remembers, and that no other night or role gets it, is only tested.
 - Every score, including the final one, counts each finished night once. The point is Apollo's just when the herd was in the cave that he searched.
 - `score` is never taken for a move, a look or a search. The finished nights that it's given are just those that the dawns reported, in order, with the styles that Apollo remembers.
 - The style worked out for `Hiding now` is the one that the trail would have at dawn. That `score` shows it, just when the herd is free to hide, is only tested.
@@ -148,6 +149,7 @@ The compiler also checks that a game uses no clock, setting or random number onc
 ## What's only tested
 - That the dawn report shows the true trail and what Apollo thought in each hour. Both are read back from the reports of random games.
 - That each line of `score` agrees with its dawn report and with what Apollo remembers, and that a match prints the same with `score` as without it, apart from the recaps and the questions that follow them. Both are read back from random matches, in both roles.
+- That a place can be typed as the game's sentences name it, and that `cave` after a place changes nothing. Both are tried on random lines, for every command that takes a place.
 - That the role, the seed and the number of nights on the command line are the ones played.
 - The maps, the percentages, who is named the winner of a night or a match and all else that's printed, the exit codes, and how a tie between caves is broken.
 - That on later nights the computer's Hermes draws each style about as often, and drives the trail that he drew however Apollo plays.
