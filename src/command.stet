@@ -20,7 +20,7 @@ pub type Mistake = unknown_command | unknown_place
 pub fn parse(line: [u8]) -> Command {
   // A path is printed as Nettle-Olive, so it can be typed that way too.
   lowered = line.lower_ascii().utf8_lossy().replace("-", " ")
-  match without_cave_suffixes(lowered.words().list()) {
+  match words_without_suffixes(lowered) {
     ["walk" | "w", to] => :drive(place(to), :forward)
     ["back" | "b", to] => :drive(place(to), :backward)
     ["hide"] => :hide
@@ -38,10 +38,10 @@ pub fn parse(line: [u8]) -> Command {
 
 // A cave is printed as Sage Cave, so that word may follow any place once, and adds nothing. The
 // first two words follow no place, so they're kept.
-fn without_cave_suffixes(words: [Str]) -> List<Str> {
+fn words_without_suffixes(line: Str) -> List<Str> {
   var kept = List<Str>(), was_suffix = false
-  for at, word in words {
-    is_suffix = at >= 2 and word == "cave"
+  for word in line.words() {
+    is_suffix = kept.size >= 2 and word == "cave"
     if is_suffix and was_suffix { fail Mistake.unknown_command }
     if not is_suffix { kept.push(word) }
     was_suffix = is_suffix
