@@ -1,12 +1,14 @@
 // These tests run the real main on a simulated machine.
-import codec
-import sha256
 import server/scenarios { run_command }
 import ./terrain
 import ./chart
 import ./fixtures
 
+// All that some whole games print.
 const single_night: [u8] = embed "../test/watch-7.txt"
+const watched_match: [u8] = embed "../test/watch-7-three-nights.txt"
+const match_as_hermes: [u8] = embed "../test/hermes-7-three-nights.txt"
+const match_as_apollo: [u8] = embed "../test/apollo-78-two-nights.txt"
 
 fn with_game(scene: fn()) { scenarios.run(main, autostart: false, scene) }
 
@@ -144,8 +146,8 @@ test "with no role, the player is asked for one" with scenarios {
 
 test "a match of one night is a plain game, and there can't be more than nine" with scenarios {
   with_game(() => {
-    expect transcript("watch", []).bytes == single_night
-    expect transcript("watch --nights 1", []).bytes == single_night
+    expect transcript("watch", []) == single_night.utf8()
+    expect transcript("watch --nights 1", []) == single_night.utf8()
     for count in ["0", "10", "two", "-1"] {
       outcome = run_command("watch --seed 7 --nights {count}")
       expect outcome.exit_code == 2 and outcome.stdout == "" and outcome.stderr.contains("--nights")
@@ -485,9 +487,6 @@ test "score at every prompt adds only its recaps and the questions that follow t
 const warning = "The percentages expect a repeat, but Hermes draws each night's style at random.\n"
   + "Only 100% is sure.\n"
 
-// Stands for a whole match, which is too long to write out. `sha256sum` gives the same.
-fn digest(printed: Str) -> Text { codec.hex(sha256.sha256(printed)) }
-
 test "on a later night, a player who is Apollo is warned that 97% may be wrong" with scenarios {
   set_time_limit(120s)
   with_game(() => {
@@ -502,8 +501,7 @@ test "on a later night, a player who is Apollo is warned that 97% may be wrong" 
     )
 
     expect printed.count(warning) == 1
-    expect digest(printed.replace(warning, ""))
-      == "3be244a2e38c24d7f3c4c19471e7584cba8435f078aefaae4f75a18c92666a65"
+    expect printed == match_as_apollo.utf8()
   })
 }
 
@@ -517,8 +515,7 @@ test "a watcher is warned between what Apollo remembers and each later map" with
     }
 
     expect printed.count(warning) == 2
-    expect digest(printed.replace(warning, ""))
-      == "e07b8ba37521601a50e30016f7db5b372307c10643927e16611d2b2f9f95b8d2"
+    expect printed == watched_match.utf8()
   })
 }
 
@@ -527,7 +524,7 @@ test "a player who is Hermes picks his own style, so his match has no warning" w
   with_game(() => {
     printed = transcript("hermes --nights 3", three_nights)
     expect not printed.contains(warning)
-    expect digest(printed) == "234cc5dc83d653ec63a4b9e0f68512d535da3f4a9241e6055b171887ab7be793"
+    expect printed == match_as_hermes.utf8()
   })
 }
 
