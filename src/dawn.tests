@@ -1,6 +1,7 @@
 import random
 import ./fixtures { at, back, between, night_after, walk }
-import ./memory { Memory }
+import ./memory { Memory, Weight }
+import ./read_back { caption, dawn_charts, dawn_table }
 import ./route { Gait, Move }
 import ./style { Style }
 
@@ -42,33 +43,24 @@ fn random_hours(seed: u64, remembered: [Style] = []) -> List<Night> {
 
 fn place_named(word: Str) -> Place { at(Char(word[0])) }
 
-// The cells of each of the table's rows, which has no cell for a look before hour 5.
-fn table_rows(printed: Str) -> List<List<Text>> {
-  lines = printed.lines()
-  heading = lines.find_where(line => line.starts_with("Hour")) else panic("there's no table")
-  lines[heading + 1..heading + 11].map(
-    line => line.split_text("  ").filter(cell => not cell.is_blank()).map(cell => Text(cell.trim()))
-  )
-}
-
 fn moves_in_table(printed: Str) -> List<Move> {
-  table_rows(printed).filter_map(cells => {
-    [verb, from, "to", to] = cells[1].words().list() else return none
+  dawn_table(printed).filter_map(row => {
+    [verb, from, "to", to] = row.deed.words().list() else return none
     Move {
       from: place_named(from),
       to: place_named(to),
       gait: if verb == "backed" { :backward } else { :forward },
-      hour: Hour(try cells[0].to_int()),
+      hour: Hour(row.hour),
     }
   })
 }
 
 // Reads the arrows off the left-hand chart, where places are seven columns and three lines apart.
 fn arrows_in_chart(printed: Str) -> List<(Place, Place, Gait)> {
-  lines = printed.lines().map(line => line.pad_end(left_column_width))
+  lines = dawn_charts(printed).0.lines()
   var arrows = List<(Place, Place, Gait)>()
   for place in terrain.all_places() {
-    (x, y) = (3 + place % 5 * 7, 2 + place / 5 * 3)
+    (x, y) = (3 + place % 5 * 7, place / 5 * 3)
     for (mark, other) in [
       (lines[y][x + 2..x + 6], place + 1),
       (lines[y + 2][x - 1..x + 2], place + 5),
@@ -92,38 +84,34 @@ test "the true trail can be read back from any report's table, and from its char
   expect game.trail.moves.all(move => arrows.has((move.from, move.to, move.gait)))
 }
 
-// The report works these out again from his clues, and could drift from the real notebook.
-test "each row of the table has what Apollo really thought in that hour" (seed: u64) {
-  hours = random_hours(seed)
-  for i, cells in table_rows(report(hours[9], searched: hours[9].land.caves[0])) {
+// The report works each hour out again from Apollo's clues, and could drift from his real notebook.
+fn expect_true_rows(hours: [Night], weigh: fn(Route) -> Weight) {
+  for i, row in dawn_table(report(hours[9], searched: hours[9].land.caves[0])) {
     notes = hours[i].notes
-    [count, suspected, truth] = cells.last_items(3) else panic("the row is too short")
-    expect count.replace(",", "") == "{notes.routes.size}"
-    for (cell, place) in [(suspected, notes.suspects()[0]), (truth, hours[i].trail.place())] {
-      expect cell == "{name(place)} {words.share(notes.routes_to(place).size, notes.routes.size)}"
+    expect row.routes == notes.routes.size
+    expect words.suspicion(notes).contains(" left. Most suspected: {row.suspected}")
+
+    total = notes.routes.sum(weigh)
+    cells = [(row.suspected, notes.suspects()[0]), (row.truth, hours[i].trail.place())]
+    for (cell, place) in cells {
+      expect cell == "{name(place)} {words.share(notes.routes_to(place).sum(weigh), total)}"
     }
   }
 }
 
-test "so it does on a later night, and the line after a look agrees with it" (
+test "on a first night, each row of the table has what Apollo thought, with all routes equal" (
+  seed: u64,
+) {
+  expect_true_rows(random_hours(seed), _ => 1)
+}
+
+test "on a later night, each row of the table has what Apollo thought, by his memory's weights" (
   seed: u64,
   remembered: [Style; 3],
 ) {
   set_time_limit(120s)
   hours = random_hours(seed, remembered)
-  printed = report(hours[9], searched: hours[9].land.caves[0])
-  for i, cells in table_rows(printed) {
-    notes = hours[i].notes
-    [count, suspected, truth] = cells.last_items(3) else panic("the row is too short")
-    expect count.replace(",", "") == "{notes.routes.size}"
-    expect words.suspicion(notes).contains(" left. Most suspected: {suspected}")
-
-    total = notes.routes.sum(candidate => notes.memory.weight(candidate))
-    for (cell, place) in [(suspected, notes.suspects()[0]), (truth, hours[i].trail.place())] {
-      weight = notes.routes_to(place).sum(candidate => notes.memory.weight(candidate))
-      expect cell == "{name(place)} {words.share(weight, total)}"
-    }
-  }
+  expect_true_rows(hours, candidate => hours[0].notes.memory.weight(candidate))
 }
 
 test "Apollo wins with just one of the eight caves, which is the herd's" (seed: u64) {
@@ -139,13 +127,9 @@ test "the report ends with the verdict on the cave that was searched" (seed: u64
   expect report(game, searched).ends_with("\n\n{words.verdict(game.trail, searched)}")
 }
 
-// The places with 100% under them, on a chart whose first place is centered at this column.
-fn certain_on_chart(picture: Str, left: Int, step: Int) -> List<Place> {
-  lines = picture.split('\n').list()
-  terrain.all_places().filter(place => {
-    x = left + place % 5 * step
-    lines[place / 5 * 3 + 1].pad_end(80)[x - 3..x + 4].contains("100%")
-  })
+// The places with 100% under them.
+fn certain_places(picture: Str, label: fn(Place) -> Text) -> List<Place> {
+  terrain.all_places().filter(place => caption(picture, label(place)).contains("100%"))
 }
 
 test "wherever a place is shown at 100%, the true route leads to it" {
@@ -159,15 +143,17 @@ test "wherever a place is shown at 100%, the true route leads to it" {
       here = game.trail.place()
       is_certain = game.notes.routes.all(candidate => candidate.place() == here)
       places: List<Place> = if is_certain { [here] } else { [] }
-      expect certain_on_chart(chart.for_apollo(game.notes), 6, 15) == places
-      expect certain_on_chart(chart.for_hermes(game.trail, game.notes), 6, 15) == places
-      for text in [words.suspicion(game.notes), table_rows(printed)[i].join(" ")] {
+      expect certain_places(chart.for_apollo(game.notes), name) == places
+      expect certain_places(chart.for_hermes(game.trail, game.notes), name) == places
+
+      row = dawn_table(printed)[i]
+      for text in [words.suspicion(game.notes), "{row.suspected} {row.truth}"] {
         expect text.contains("100%") == is_certain
         expect text.count("100%") == text.count("{name(here)} 100%")
       }
 
       if game.is_dawn() {
-        expect certain_on_chart(printed.lines()[2..].join("\n"), left_column_width + 3, 7) == places
+        expect certain_places(dawn_charts(printed).1, initial) == places
         if is_certain { certain_dawns += 1 }
       }
     }

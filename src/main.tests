@@ -3,6 +3,7 @@ import server/scenarios { run_command }
 import ./terrain
 import ./chart
 import ./fixtures
+import ./read_back { after, caption, dawn_table }
 
 // All that some whole games print.
 const single_night: [u8] = embed "../test/watch-7.txt"
@@ -168,9 +169,6 @@ fn match_lines(printed: Str) -> List<Text> {
     .map(line => Text(line))
 }
 
-// All that follows the first place where a text is printed.
-fn after(printed: Str, text: Str) -> Str { printed.cut_text(text).1 else panic("it isn't printed") }
-
 const first_night: List<Str> = ["walk nettle", "back olive", "hide"]
 const second_night: List<Str> = ["walk laurel", "walk kestrel", "hide"]
 const third_night: List<Str> = ["walk nettle", "walk olive", "hide"]
@@ -230,9 +228,10 @@ test "the map of seed 0 follows that of the largest seed" with scenarios {
   })
 }
 
-// The routes, the suspect and the truth in an early hour of the first dawn table that's printed.
-fn table_row(printed: Str, hour: Int) -> Text {
-  after(printed, "Suspected").lines()[hour].words().list().last_items(5).join(" ")
+// The routes, the suspect and the truth in one hour of the first dawn table that's printed.
+fn thoughts(printed: Str, hour: Int) -> (Int, Text, Text) {
+  row = dawn_table(printed)[hour - 1]
+  (row.routes, row.suspected, row.truth)
 }
 
 test "Apollo remembers each dawn's style, and weighs the next night's routes by it" with scenarios {
@@ -251,23 +250,13 @@ test "Apollo remembers each dawn's style, and weighs the next night's routes by 
       ]
 
     second = after(printed, "=== Night 2")
-    expect table_row(second, 3) == "70 Ivy 11% Kestrel 6%"
-    expect table_row(second, 4) == "202 Ivy 23% Kestrel 12%"
-    expect table_row(after(printed, "=== Night 3"), 4) == "224 Sage 26% Olive 13%"
+    expect thoughts(second, 3) == (70, "Ivy 11%", "Kestrel 6%")
+    expect thoughts(second, 4) == (202, "Ivy 23%", "Kestrel 12%")
+    expect thoughts(after(printed, "=== Night 3"), 4) == (224, "Sage 26%", "Olive 13%")
 
     alone = run_command("hermes --seed 8", input: second_night.join("\n")).stdout
-    expect table_row(alone, 3) == table_row(second, 3)
-    expect table_row(alone, 4).starts_with("202 Thyme 9% ")
-  })
-}
-
-// The captions under some places, on the first wide chart that's printed.
-fn captions(printed: Str, places: [Str]) -> List<Text> {
-  lines = printed.lines()
-  places.map(place => {
-    row = lines.find_where(line => line.contains(place)) else panic("there's no chart")
-    middle = (lines[row].find_bytes(place) else panic("it was just found")) + place.size / 2
-    Text(lines[row + 1].pad_end(80)[middle - 3..middle + 4].trim())
+    expect thoughts(alone, 3) == thoughts(second, 3)
+    expect thoughts(alone, 4) is (202, "Thyme 9%", _)
   })
 }
 
@@ -285,17 +274,17 @@ test "a player who is Apollo sees weights on his chart, and plain counts of rout
 
     places: List<Str> = ["Olive", "Yarrow", "Thyme", "Meadow"]
     hour_5 = "Apollo lifts his torch. By now the herd could have taken 530 routes."
-    expect captions(after(after(printed, "=== Night 2"), hour_5), places)
-      == ["9%", "9%", "6%", "6%"]
+    weighted = after(after(printed, "=== Night 2"), hour_5)
+    expect places.map(place => caption(weighted, place)) == ["9%", "9%", "6%", "6%"]
 
-    alone = run_command("apollo --seed 8", input: "quit").stdout
-    expect captions(after(alone, hour_5), places) == ["8%", "8%", "8%", "5%"]
+    alone = after(run_command("apollo --seed 8", input: "quit").stdout, hour_5)
+    expect places.map(place => caption(alone, place)) == ["8%", "8%", "8%", "5%"]
   })
 }
 
 // The column of the second dawn's table that says what Hermes did.
 fn second_trail(printed: Str) -> List<Text> {
-  after(after(printed, "=== Night 2"), "Suspected").lines()[1..=10].map(line => Text(line[6..19]))
+  dawn_table(after(printed, "=== Night 2")).map(row => row.deed)
 }
 
 test "the computer's second trail is the same however Apollo plays, and the match is decided"

@@ -2,6 +2,7 @@ import system { FakeStdin }
 import server/scenarios { run_command }
 import ./fixtures { sample_land }
 import ./notebook { Notebook }
+import ./read_back { dawn_table }
 import ./route
 import ./style { Style }
 import ./terrain { Footpath, name }
@@ -226,18 +227,17 @@ fn commands_for_night(role: Role, seed: u64, night: Int) -> List<Text> {
 }
 
 // A night's trail, style and winner, worked out from nothing but the text of its dawn report.
-fn read_back(report: Str) -> (Text, Text, Text) {
-  hours = report.cut_text("Suspected").1 else panic("there's no table")
+fn summary_of(report: Str) -> (Text, Text, Text) {
   var trail = "M", timing = "late", gait = "forward"
-  for row in hours.lines()[1..=10] {
-    match row.words().list() {
-      [_, "walked", _, _, to, ..] => trail.add(" > {to}")
-      [_, "backed", _, _, to, ..] => {
+  for row in dawn_table(report) {
+    match row.deed.words().list() {
+      ["walked", _, _, to] => trail.add(" > {to}")
+      ["backed", _, _, to] => {
         trail.add(" ~> {to}")
         gait = "backward"
       }
-      ["5", "hid", ..] => timing = "early"
-      ["7", "hid", ..] if timing == "late" => timing = "midway"
+      ["hid", ..] if row.hour == 5 => timing = "early"
+      ["hid", ..] if row.hour == 7 and timing == "late" => timing = "midway"
       else => {}
     }
   }
@@ -269,7 +269,7 @@ fn expect_true_recaps(role: Role, seed: u64, nights: NightCount) -> List<(Text, 
     others.push(text)
     if text.starts_with("Score: ") { score = text }
     if text.contains("THE TRUE TRAIL") {
-      (trail, style, winner) = read_back(text)
+      (trail, style, winner) = summary_of(text)
       lines.push("Night {lines.size + 1}: {trail}, {style}, winner {winner}")
       dawns.push((style, winner))
       if role == :hermes and text.contains("hid in") {
