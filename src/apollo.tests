@@ -1,4 +1,5 @@
-import ./fixtures { at, back, between, night_after, play_out, walk }
+import /test/silent_night
+import ./fixtures { at, back, between, night_after, play_out, route_of, sample_land, walk }
 import ./route { Order }
 import ./style { Style }
 
@@ -65,15 +66,11 @@ test "of the caves that the most routes lead to, he searches the first in the al
   expect choose_cave(game.notes) == at('A')
 }
 
+const to_olive: List<Order> = [walk('N'), walk('O')]
+
 // Hermes walks to Olive and hides there. Returns the cave that Apollo searches.
 fn search_after_dull_night(remembered: [Style]) -> Place {
-  var game = night_after([walk('N'), walk('O'), :wait, :wait], remembered)
-  while not game.is_dawn() {
-    game.pass_hour(:wait)
-    _ = game.look(choose_path(game.notes))
-  }
-
-  choose_cave(game.notes)
+  choose_cave(silent_night.against_computer(sample_land(), route_of(to_olive), remembered).notes)
 }
 
 test "he looks for the habit that he remembers, and finds the herd" {
@@ -82,11 +79,9 @@ test "he looks for the habit that he remembers, and finds the herd" {
 }
 
 test "he searches the cave with the most weight, even if more routes lead to another" {
-  var game = night_after([walk('N'), walk('O'), :wait, :wait], [:early_forward])
-  while not game.is_dawn() {
-    game.pass_hour(:wait)
-    _ = game.look(if game.notes.hour == 5 { between('M', 'N') } else { between('A', 'B') })
-  }
+  game = silent_night.play(sample_land(), route_of(to_olive), [:early_forward], now => {
+    if now.notes.hour == 5 { between('M', 'N') } else { between('A', 'B') }
+  })
 
   notes = game.notes
   searched = choose_cave(notes)
@@ -96,8 +91,7 @@ test "he searches the cave with the most weight, even if more routes lead to ano
 
 test "he can choose with every style remembered, when squared weights outgrow an i128" {
   set_time_limit(120s)
-  game =
-    night_after([walk('N'), walk('O')] + List.filled(8, Order.wait), Style.all + Style.all[..2])
+  game = night_after(to_olive + List.filled(8, Order.wait), Style.all + Style.all[..2])
   total = game.notes.suspicions().sum()
   expect total.checked_mul(total) is none
   expect game.land.paths.has(choose_path(game.notes))

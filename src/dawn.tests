@@ -1,9 +1,11 @@
 import random
+import /test/silent_night
 import ./fixtures { at, back, between, night_after, walk }
-import ./memory { Memory, Weight }
+import ./memory { Weight }
 import ./read_back { caption, dawn_charts, dawn_table }
 import ./route { Gait, Move }
 import ./style { Style }
+import ./terrain { Footpath }
 
 const expected: [u8] = embed "../test/dawn.txt"
 
@@ -24,19 +26,27 @@ test "the report sets the true trail beside Apollo's suspicions, hour by hour" {
   expect (report(game, searched: at('O')) + "\n").bytes == expected
 }
 
+// Half of the looks are aimed at the trail, since most paths are bare.
+fn random_path(edit rng: random.Rng, game: Night) -> Footpath {
+  paths = if rng.chance(0.5) { game.ground.map(print => print.path()) } else { game.land.paths }
+  rng.choice(paths) else panic("there's no path")
+}
+
 // Plays a night at random, and returns how it stood at the end of each hour.
 fn random_hours(seed: u64, remembered: [Style] = []) -> List<Night> {
   land = terrain.generate(seed)
-  var rng = random.new(seed), game = Night(land, Memory(land, remembered)), hours = List<Night>()
-  while not game.is_dawn() {
-    game.pass_hour(rng.choice(game.trail.legal_orders(game.land)) else panic("Hermes is stuck"))
-    if game.notes.may_look() {
-      paths = if rng.chance(0.5) { game.ground.map(print => print.path()) } else { game.land.paths }
-      _ = game.look(rng.choice(paths) else panic("there's no path"))
-    }
-
-    hours.push(game)
+  var rng = random.new(seed), trail = Route.at_dusk(), hours = List<Night>()
+  while trail.hour < last_hour {
+    trail = trail.after(rng.choice(trail.legal_orders(land)) else panic("Hermes is stuck"))
   }
+
+  _ = silent_night.play(
+    land,
+    trail,
+    remembered,
+    game => random_path(edit rng, game),
+    after_hour: game => hours.push(game),
+  )
 
   hours
 }

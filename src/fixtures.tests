@@ -1,5 +1,5 @@
 // Helpers that the tests share.
-import ./apollo
+import /test/silent_night
 import ./hermes { Hermes }
 import ./memory { Memory }
 import ./night { Night }
@@ -44,13 +44,7 @@ pub fn night_after(orders: [Order], remembered: [Style] = []) -> Night {
 
 // A night between the computer's players, with nothing printed.
 pub fn play_out(seed: Int) -> Night {
-  var game = Night(terrain.generate(u64(seed))), thief = Hermes(u64(seed))
-  while not game.is_dawn() {
-    game.pass_hour(thief.choose_order(game.land, game.trail))
-    if game.notes.may_look() { _ = game.look(apollo.choose_path(game.notes)) }
-  }
-
-  game
+  silent_night.against_computer(terrain.generate(u64(seed)), trail_for(u64(seed)))
 }
 
 // The whole trail that the computer's Hermes takes on the seed's map.

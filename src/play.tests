@@ -1,5 +1,6 @@
 import system { FakeStdin }
 import server/scenarios { run_command }
+import /test/silent_night
 import ./fixtures { sample_land }
 import ./notebook { Notebook }
 import ./read_back { dawn_table }
@@ -135,18 +136,14 @@ data Rehearsal { game: Night, searched: terrain.Place, typed: List<Text>, shown:
 fn rehearse(seed: u64, aims: [Aim; 6], round: Round, remembered: [Style]) -> Rehearsal {
   land = terrain.generate(seed)
   dusk = Notebook(land, Memory(land, remembered))
-  var game = Night(land, dusk.memory), thief = Hermes.for_night(round.night, seed, land)
-  var typed = List<Text>()
   whole_trail = fixtures.trail_for(seed, round.night)
-  for hour in 1..=10 {
-    game.pass_hour(thief.choose_order(game.land, game.trail))
-    if hour < 5 { continue }
-
-    path = aimed(aims[hour - 5], game, whole_trail)
-    typed += idle_commands(game)
-    typed.extend(["search {name(game.trail.place())}", "look {name(path.low)} {name(path.high)}"])
-    _ = game.look(path)
-  }
+  var typed = List<Text>()
+  game = silent_night.play(land, whole_trail, remembered, now => {
+    path = aimed(aims[now.trail.hour - 5], now, whole_trail)
+    typed += idle_commands(now)
+    typed.extend(["search {name(now.trail.place())}", "look {name(path.low)} {name(path.high)}"])
+    path
+  })
 
   searched = game.land.caves[Int(seed % 8)]
   typed += idle_commands(game)
@@ -226,6 +223,12 @@ fn commands_for_night(role: Role, seed: u64, night: Int) -> List<Text> {
   looks + ["search {name(cave)}"]
 }
 
+fn commands_for_match(role: Role, seed: u64, nights: NightCount) -> List<Text> {
+  List
+    .filled_by(nights, i => commands_for_night(role, seed +% u64(i), i + 1))
+    .flat_map(each => each)
+}
+
 // A night's trail, style and winner, worked out from nothing but the text of its dawn report.
 fn summary_of(report: Str) -> (Text, Text, Text) {
   var trail = "M", timing = "late", gait = "forward"
@@ -247,9 +250,7 @@ fn summary_of(report: Str) -> (Text, Text, Text) {
 
 // Plays a match with `score` before every command, and returns each night's style and winner.
 fn expect_true_recaps(role: Role, seed: u64, nights: NightCount) -> List<(Text, Text)> {
-  typed = List
-    .filled_by(nights, i => commands_for_night(role, seed +% u64(i), i + 1))
-    .flat_map(each => each)
+  typed = commands_for_match(role, seed, nights)
   printed = printed_by_run(role, seed, typed.flat_map(line => ["score", line]), nights)
   var others = List<Text>(), dawns = List<(Text, Text)>(), lines = List<Text>()
   var score = "Score: Hermes 0, Apollo 0.", latest_recap = ""
@@ -308,10 +309,7 @@ test "recaps are as true on any map, in either role" (seed: u64, is_hermes: Bool
 // Each night that the computer's Hermes plays against a memory has the warning once, straight after
 // what Apollo remembers and before any percentage. No other night has it.
 fn expect_due_warnings(role: Role, seed: u64, nights: NightCount) {
-  typed = List
-    .filled_by(nights, i => commands_for_night(role, seed +% u64(i), i + 1))
-    .flat_map(each => each)
-  printed = printed_by_run(role, seed, typed, nights).join("\n")
+  printed = printed_by_run(role, seed, commands_for_match(role, seed, nights), nights).join("\n")
   shown = printed.split_text("=== Night ").list()[1..]
   expect shown.size == nights
   for earlier_count, night in shown {

@@ -3,9 +3,9 @@
 import random
 import /src/apollo
 import /src/contest { Outcome }
-import /src/memory { Memory }
-import /src/night { Night }
+import /src/route { Route }
 import /src/terrain { Land, Place, meadow }
+import ./silent_night
 
 fn two_walks_to_a_cave(land: Land) -> List<[Place; 2]> {
   land.neighbors(meadow)
@@ -13,16 +13,9 @@ fn two_walks_to_a_cave(land: Land) -> List<[Place; 2]> {
 }
 
 fn play(land: Land, walks: [Place], earlier: [Outcome]) -> Outcome {
-  var game = Night(land, Memory(land, contest.styles_shown(earlier)))
-
-  // allow(slow-guard): each order is checked just once.
-  for to in walks { game.pass_hour(:drive(to, :forward)) }
-  while not game.is_dawn() {
-    // allow(slow-guard): each order is checked just once.
-    game.pass_hour(:wait)
-    if game.notes.may_look() { _ = game.look(apollo.choose_path(game.notes)) }
-  }
-
+  var trail = Route.at_dusk()
+  for to in walks { trail = trail.after(:drive(to, :forward)) }
+  game = silent_night.against_computer(land, trail, contest.styles_shown(earlier))
   Outcome { trail: game.trail, searched: apollo.choose_cave(game.notes) }
 }
 

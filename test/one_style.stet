@@ -2,25 +2,15 @@
 // It takes 600 nights, so it's a script, which is built with optimization.
 import random
 import /src/apollo
-import /src/memory { Memory }
-import /src/night { Night }
-import /src/route { Order, Route, last_hour }
+import /src/route { Route, last_hour }
 import /src/style { Style }
 import /src/terrain { Land }
+import ./silent_night
 
 const match_count = 50
 
 fn escapes(land: Land, trail: Route, remembered: [Style]) -> Bool {
-  var game = Night(land, Memory(land, remembered))
-  for hour in 1..=last_hour {
-    move = trail.moves.first_where(each => each.hour == hour)
-
-    // allow(slow-guard): each order is checked just once.
-    game.pass_hour(if move is some(made) { :drive(made.to, made.gait) } else { Order.wait })
-    if game.notes.may_look() { _ = game.look(apollo.choose_path(game.notes)) }
-  }
-
-  apollo.choose_cave(game.notes) != trail.place()
+  apollo.choose_cave(silent_night.against_computer(land, trail, remembered).notes) != trail.place()
 }
 
 // How many first nights and fifth nights Hermes wins, if he always drives a trail of this style.
