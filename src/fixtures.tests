@@ -26,6 +26,21 @@ pub fn back(initial: Char) -> Order { :drive(at(initial), :backward) }
 //  U --- V ---[W]--- X ---[Y]
 pub fn sample_land() -> Land { terrain.generate(7) }
 
+// What a player who is Hermes types to hide early, on the maps of seeds 7, 8 and 9.
+pub const first_night: List<Str> = ["walk nettle", "back olive", "hide"]
+pub const second_night: List<Str> = ["walk laurel", "walk kestrel", "hide"]
+pub const third_night: List<Str> = ["walk nettle", "walk olive", "hide"]
+pub const three_nights: List<Str> = first_night + second_night + third_night
+
+// What a player who is Apollo types, with a look for each hour from the fifth. On seed 7 the
+// computer's Hermes goes by Nettle, Olive, Thyme, Yarrow and Xanthe to Sage.
+pub const looks_along_trail: List<Str> = ["l m n", "l o t", "l t y", "l x y", "l s x", "l s t"]
+pub const looks_at_one_path: List<Str> = List.filled(6, "look meadow nettle")
+pub const won_as_apollo: List<Str> = looks_at_one_path + ["search sage"]
+
+pub const not_a_command = "That isn't a command. Type help for the list."
+pub const no_such_place = "No place on the map has that name."
+
 pub fn route_of(orders: [Order]) -> Route {
   var made = Route.at_dusk()
   for order in orders {

@@ -2,7 +2,9 @@
 import server/scenarios { run_command }
 import ./terrain
 import ./chart
-import ./fixtures
+import ./fixtures { first_night, second_night, third_night, three_nights }
+import ./fixtures { looks_along_trail, looks_at_one_path, won_as_apollo }
+import ./fixtures { no_such_place, not_a_command }
 import ./read_back { after, caption, dawn_table }
 
 // All that some whole games print.
@@ -13,16 +15,19 @@ const match_as_apollo: [u8] = embed "../test/apollo-78-two-nights.txt"
 
 fn with_game(scene: fn()) { scenarios.run(main, autostart: false, scene) }
 
-// Plays on the map that fixtures.tests shows, and returns what was printed.
-fn transcript(role: Str, lines: [Str]) -> Text {
-  outcome = run_command("{role} --seed 7", input: lines.join("\n"))
+// Plays until the game ends or is quit, and returns what was printed. With no role or no count of
+// nights, that's left off the command line. Seed 7 makes the map that fixtures.tests shows.
+fn transcript(role: Role?, typed: [Str], nights: Int? = none, seed: u64 = 7) -> Text {
+  var arguments = "{role?.name else ""} --seed {seed}"
+  if nights is some(count) { arguments.add(" --nights {count}") }
+  outcome = run_command(arguments, input: typed.join("\n"))
   expect outcome.exit_code == 0 and outcome.stderr == ""
   outcome.stdout
 }
 
 test "the seed is printed, and one that isn't a whole number is refused" with scenarios {
   with_game(() => {
-    expect transcript("watch", []).starts_with("THE BACKWARD CATTLE (seed 7)\n")
+    expect transcript(:watch, []).starts_with("THE BACKWARD CATTLE (seed 7)\n")
     expect run_command("watch --seed -1").exit_code == 2
     expect run_command("watch --seed 18446744073709551616").exit_code == 2
     expect run_command("zeus").exit_code == 2
@@ -32,7 +37,7 @@ test "the seed is printed, and one that isn't a whole number is refused" with sc
 test "Hermes is asked only when the herd is ready, and his trail is printed at dawn"
     with scenarios {
   with_game(() => {
-    printed = transcript("hermes", ["back nettle", "w o", "hide"])
+    printed = transcript(:hermes, ["back nettle", "w o", "hide"])
     expect printed.count("Your move?") == 3
     expect printed.contains("The herd is at Olive. Your move? (walk J/T, back J/T, hide)\n")
     expect printed.count("\nApollo inspects") == 6
@@ -56,7 +61,7 @@ table Slip     | line: Str  | answer: Str {
 test "a slip or a question is answered, and costs Hermes no time" with scenarios {
   slip = each(Slip.all)
   with_game(() => {
-    printed = transcript("hermes", ["walk n", slip.line, "quit"])
+    printed = transcript(:hermes, ["walk n", slip.line, "quit"])
     expect printed.split_text("Your move?").list()[2].contains(slip.answer)
     expect not printed.contains("== Hour 3")
   })
@@ -65,7 +70,7 @@ test "a slip or a question is answered, and costs Hermes no time" with scenarios
 test "a move that would leave the herd in the open is refused, and Hermes is asked again"
     with scenarios {
   with_game(() => {
-    printed = transcript("hermes", ["b n", "b i", "b h", "b c", "b b", "w b", "w a"])
+    printed = transcript(:hermes, ["b n", "b i", "b h", "b c", "b b", "w b", "w a"])
     expect printed.count("That way, the herd couldn't reach a cave by dawn.\n") == 1
     expect printed.contains("== Hour 9 of 10 ==") and printed.contains("   9  walked C to B")
   })
@@ -80,15 +85,12 @@ test "input that ends in the middle of a game is reported" with scenarios {
   })
 }
 
-// With this seed the computer's Hermes goes by Nettle, Olive, Thyme, Yarrow and Xanthe to Sage.
-const six_looks: [Str; 6] = ["l m n", "l o t", "l t y", "l x y", "l s x", "l s t"]
-
 test "Apollo wins by searching the right cave, and loses otherwise" with scenarios {
   with_game(() => {
-    won = transcript("apollo", six_looks[..] + ["search sage"])
+    won = transcript(:apollo, looks_along_trail + ["search sage"])
     expect won.contains("Meadow-Nettle: cool prints pointing to Meadow (hours 1-3).\n")
     expect won.ends_with("Apollo searches Sage Cave, and finds his cattle. Apollo wins!\n")
-    expect transcript("apollo", six_looks[..] + ["search olive"])
+    expect transcript(:apollo, looks_along_trail + ["search olive"])
       .ends_with("The cattle are in Sage Cave. Hermes wins!\n")
   })
 }
@@ -97,7 +99,7 @@ test "Apollo's slips cost him neither a look nor his search" with scenarios {
   with_game(() => {
     early: List<Str> = ["look f g", "search sage", "walk n"]
     late: List<Str> = ["search thyme", "look m n", "search sage"]
-    printed = transcript("apollo", early + six_looks[..] + late)
+    printed = transcript(:apollo, early + looks_along_trail + late)
     expect printed.contains("No path joins Fern and Gorse.")
     expect printed.contains("Thyme is a pasture, and the herd is in a cave.")
     expect printed.count(guide.not_now) == 3
@@ -110,8 +112,8 @@ test "an Apollo who quits, or whose input ends, is shown nothing after the quest
     with scenarios {
   looks = each(0, 3, 6)
   with_game(() => {
-    typed = six_looks[..looks]
-    printed = transcript("apollo", typed + ["quit"])
+    typed = looks_along_trail[..looks]
+    printed = transcript(:apollo, typed + ["quit"])
     expect printed.ends_with(
       if looks < 6 { "(look PLACE PLACE)\n" } else { "(search A/D/G/O/P/S/W/Y)\n" }
     )
@@ -138,17 +140,17 @@ test "the seed that was printed and the same commands give the same game" with s
 
 test "with no role, the player is asked for one" with scenarios {
   with_game(() => {
-    printed = transcript("", ["zeus", "Apollo", "quit"])
+    printed = transcript(none, ["zeus", "Apollo", "quit"])
     expect printed.count("Which part will you play?") == 2
     expect printed.contains("You are Apollo.")
-    expect not transcript("", ["quit"]).contains("== Hour")
+    expect not transcript(none, ["quit"]).contains("== Hour")
   })
 }
 
 test "a match of one night is a plain game, and there can't be more than nine" with scenarios {
   with_game(() => {
-    expect transcript("watch", []) == single_night.utf8()
-    expect transcript("watch --nights 1", []) == single_night.utf8()
+    expect transcript(:watch, []) == single_night.utf8()
+    expect transcript(:watch, [], nights: 1) == single_night.utf8()
     for count in ["0", "10", "two", "-1"] {
       outcome = run_command("watch --seed 7 --nights {count}")
       expect outcome.exit_code == 2 and outcome.stdout == "" and outcome.stderr.contains("--nights")
@@ -169,20 +171,16 @@ fn match_lines(printed: Str) -> List<Text> {
     .map(line => Text(line))
 }
 
-const first_night: List<Str> = ["walk nettle", "back olive", "hide"]
-const second_night: List<Str> = ["walk laurel", "walk kestrel", "hide"]
-const third_night: List<Str> = ["walk nettle", "walk olive", "hide"]
-
 test "a match gives the rules and asks for the role once, and its first night is a plain game"
     with scenarios {
   set_time_limit(120s)
   with_game(() => {
-    printed = transcript("--nights 3", ["hermes"] + first_night + ["quit"])
+    printed = transcript(none, ["hermes"] + first_night + ["quit"], nights: 3)
     for once in [guide.rules, "Which part will you play?", "You are Hermes."] {
       expect printed.count(once) == 1
     }
 
-    plain = after(transcript("hermes", first_night), "== Hour 1 ")
+    plain = after(transcript(:hermes, first_night), "== Hour 1 ")
     expect plain.contains("Apollo searches Dew Cave") and plain.ends_with("Hermes wins!\n")
     expect after(printed, "== Hour 1 ").starts_with("{plain}Score: Hermes 1, Apollo 0.\n")
   })
@@ -192,7 +190,7 @@ test "quitting or running out of input stops the whole match, with no result" wi
   set_time_limit(120s)
   with_game(() => {
     typed = first_night + second_night
-    printed = transcript("hermes --nights 3", typed + ["quit"] + third_night)
+    printed = transcript(:hermes, typed + ["quit"] + third_night, nights: 3)
     expect printed.count("Score: ") == 2 and printed.ends_with(")\n")
     expect printed.contains("=== Night 3 of 3 (seed 9) ===")
     expect match_lines(printed).last() == "Apollo remembers 1 early backward night."
@@ -205,7 +203,7 @@ test "quitting or running out of input stops the whole match, with no result" wi
 test "each verdict is scored once, and the last score decides the match" with scenarios {
   set_time_limit(120s)
   with_game(() => {
-    lines = transcript("watch --nights 3", []).lines()
+    lines = transcript(:watch, [], nights: 3).lines()
     var hermes = 0, apollo = 0
     for i, line in lines {
       if not line.ends_with(" wins!") { continue }
@@ -221,7 +219,7 @@ test "each verdict is scored once, and the last score decides the match" with sc
 test "the map of seed 0 follows that of the largest seed" with scenarios {
   set_time_limit(120s)
   with_game(() => {
-    printed = run_command("watch --seed 18446744073709551615 --nights 2").stdout
+    printed = transcript(:watch, [], nights: 2, seed: u64.max_value())
     expect printed.contains("\n=== Night 1 of 2 (seed 18446744073709551615) ===\n")
     expect after(printed, "\n=== Night 2 of 2 (seed 0) ===\n")
       .contains(chart.draw(terrain.generate(0), :wide).join("\n"))
@@ -237,7 +235,7 @@ fn thoughts(printed: Str, hour: Int) -> (Int, Text, Text) {
 test "Apollo remembers each dawn's style, and weighs the next night's routes by it" with scenarios {
   set_time_limit(120s)
   with_game(() => {
-    printed = transcript("hermes --nights 3", first_night + second_night + third_night)
+    printed = transcript(:hermes, three_nights, nights: 3)
     expect match_lines(printed)
         .filter(line => line.starts_with("===") or line.contains("remembers"))
       == [
@@ -254,18 +252,16 @@ test "Apollo remembers each dawn's style, and weighs the next night's routes by 
     expect thoughts(second, 4) == (202, "Ivy 23%", "Kestrel 12%")
     expect thoughts(after(printed, "=== Night 3"), 4) == (224, "Sage 26%", "Olive 13%")
 
-    alone = run_command("hermes --seed 8", input: second_night.join("\n")).stdout
+    alone = transcript(:hermes, second_night, seed: 8)
     expect thoughts(alone, 3) == thoughts(second, 3)
     expect thoughts(alone, 4) is (202, "Thyme 9%", _)
   })
 }
 
-const won_as_apollo: List<Str> = List.filled(6, "look meadow nettle") + ["search sage"]
-
 test "a player who is Apollo sees weights on his chart, and plain counts of routes" with scenarios {
   set_time_limit(120s)
   with_game(() => {
-    printed = transcript("apollo --nights 2", won_as_apollo + ["quit"])
+    printed = transcript(:apollo, won_as_apollo + ["quit"], nights: 2)
     expect match_lines(printed)[1..] == [
       "Score: Hermes 0, Apollo 1.",
       "=== Night 2 of 2 (seed 8) ===",
@@ -277,7 +273,7 @@ test "a player who is Apollo sees weights on his chart, and plain counts of rout
     weighted = after(after(printed, "=== Night 2"), hour_5)
     expect places.map(place => caption(weighted, place)) == ["9%", "9%", "6%", "6%"]
 
-    alone = after(run_command("apollo --seed 8", input: "quit").stdout, hour_5)
+    alone = after(transcript(:apollo, ["quit"], seed: 8), hour_5)
     expect places.map(place => caption(alone, place)) == ["8%", "8%", "8%", "5%"]
   })
 }
@@ -295,8 +291,8 @@ test "the computer's second trail is the same however Apollo plays, and the matc
     cave = fixtures.trail_for(8, night: 2).place()
     other = terrain.generate(8).caves.first_where(each => each != cave) else panic("one cave")
     search = "search {terrain.name(if is_right { cave } else { other })}"
-    printed = transcript("apollo --nights 2", won_as_apollo + List.filled(6, look) + [search[..]])
-    expect second_trail(printed) == second_trail(transcript("watch --nights 2", []))
+    printed = transcript(:apollo, won_as_apollo + List.filled(6, look) + [search[..]], nights: 2)
+    expect second_trail(printed) == second_trail(transcript(:watch, [], nights: 2))
     expect printed.ends_with(
       if is_right {
         "Apollo wins!\nScore: Hermes 0, Apollo 2.\nApollo takes the match.\n"
@@ -311,17 +307,17 @@ test "nor does it depend on who won the first night, or on the length of the mat
   set_time_limit(120s)
   with_game(() => {
     search = "search {terrain.name(terrain.generate(8).caves[0])}"
-    typed = six_looks[..] + ["search olive"] + won_as_apollo[..6] + [search[..], "quit"]
-    expect second_trail(transcript("apollo --nights 9", typed))
-      == second_trail(transcript("watch --nights 2", []))
+    typed = looks_along_trail + ["search olive"] + looks_at_one_path + [search[..], "quit"]
+    expect second_trail(transcript(:apollo, typed, nights: 9))
+      == second_trail(transcript(:watch, [], nights: 2))
   })
 }
 
 test "in a match, and only then, help explains styles and weights" with scenarios {
-  role = each("hermes", "apollo")
+  role = each(Role.hermes, :apollo)
   nights = each(1, 2)
   with_game(() => {
-    help = after(transcript("{role} --nights {nights}", ["help", "quit"]), "== Hour 1 ")
+    help = after(transcript(role, ["help", "quit"], nights), "== Hour 1 ")
     for phrase in ["early", "midway", "late", "share of the weight that's left"] {
       expect help.contains(phrase) == (nights > 1)
     }
@@ -333,26 +329,24 @@ test "in a match, and only then, help explains styles and weights" with scenario
 
 // What a command prints in a four-night match, if it's typed after these. The question that it
 // answered has to be asked again.
-fn answer_to(line: Str, role: Str, typed: [Str]) -> List<Text> {
-  asked = transcript("{role} --nights 4", typed + ["quit"])
+fn answer_to(line: Str, role: Role, typed: [Str]) -> List<Text> {
+  asked = transcript(role, typed + ["quit"], nights: 4)
   question = asked.lines().last() else panic("nothing was asked")
-  printed = transcript("{role} --nights 4", typed + [line, "quit"])
+  printed = transcript(role, typed + [line, "quit"], nights: 4)
   expect printed.starts_with(asked) and printed.ends_with("\n{question}\n")
   printed[asked.size..].trim_suffix("{question}\n").lines().map(each => Text(each))
 }
-
-const not_a_command = "That isn't a command. Type help for the list."
 
 test "score recaps a match from its first prompt, in any capitals, with nothing after it"
     with scenarios {
   with_game(() => {
     for line in ["score", "SCORE"] {
-      expect answer_to(line, "hermes", [])
+      expect answer_to(line, :hermes, [])
         == ["Night 1: M, late forward, winner ?", "Score: Hermes 0, Apollo 0."]
     }
 
-    expect answer_to("score 2", "hermes", []) == [not_a_command]
-    expect transcript("hermes --nights 4", ["score", "quit"])
+    expect answer_to("score 2", :hermes, []) == [not_a_command]
+    expect transcript(:hermes, ["score", "quit"], nights: 4)
       .ends_with("Apollo 0.\nThe herd is at Meadow. Your move? (walk H/L/N/R, back H/L/N/R)\n")
   })
 }
@@ -360,13 +354,13 @@ test "score recaps a match from its first prompt, in any capitals, with nothing 
 test "score gives each finished night, and then tonight as it stands" with scenarios {
   set_time_limit(120s)
   with_game(() => {
-    expect answer_to("score", "hermes", first_night + ["walk laurel"]) == [
+    expect answer_to("score", :hermes, first_night + ["walk laurel"]) == [
       "Night 1: M > N ~> O, early backward, winner Hermes",
       "Night 2: M > L, late forward, winner ?",
       "Score: Hermes 1, Apollo 0.",
     ]
 
-    expect answer_to("score", "hermes", three_nights) == [
+    expect answer_to("score", :hermes, three_nights) == [
       "Night 1: M > N ~> O, early backward, winner Hermes",
       "Night 2: M > L > K, early forward, winner Hermes",
       "Night 3: M > N > O, early forward, winner Apollo",
@@ -379,42 +373,40 @@ test "score gives each finished night, and then tonight as it stands" with scena
 test "at a cave, score gives the style that hiding there would make the night" with scenarios {
   set_time_limit(120s)
   with_game(() => {
-    expect answer_to("score", "hermes", first_night + ["walk laurel", "walk kestrel"]) == [
+    expect answer_to("score", :hermes, first_night + ["walk laurel", "walk kestrel"]) == [
       "Night 1: M > N ~> O, early backward, winner Hermes",
       "Night 2: M > L > K, late forward, winner ?",
       "Hiding now would make it early forward.",
       "Score: Hermes 1, Apollo 0.",
     ]
 
-    expect answer_to("score", "hermes", ["back nettle", "back olive"]) == [
+    expect answer_to("score", :hermes, ["back nettle", "back olive"]) == [
       "Night 1: M ~> N ~> O, late backward, winner ?",
       "Hiding now would make it early backward.",
       "Score: Hermes 0, Apollo 0.",
     ]
 
     to_sage: List<Str> = ["walk nettle", "back olive", "walk thyme", "walk sage"]
-    expect answer_to("score", "hermes", to_sage) == [
+    expect answer_to("score", :hermes, to_sage) == [
       "Night 1: M > N ~> O > T > S, late backward, winner ?",
       "Hiding now would make it midway backward.",
       "Score: Hermes 0, Apollo 0.",
     ]
 
-    expect answer_to("score", "hermes", to_sage + ["walk xanthe", "walk yarrow"])[1]
+    expect answer_to("score", :hermes, to_sage + ["walk xanthe", "walk yarrow"])[1]
       == "Hiding now would make it late backward."
   })
 }
-
-const three_nights: List<Str> = ["w n", "b o", "hide", "w l", "w k", "hide", "w n", "w o", "hide"]
 
 test "score tells Apollo nothing of tonight until he has searched" with scenarios {
   set_time_limit(120s)
   with_game(() => {
     for looks in [0, 3, 6] {
-      expect answer_to("score", "apollo", six_looks[..looks])
+      expect answer_to("score", :apollo, looks_along_trail[..looks])
         == ["Night 1: ?, ?, winner ?", "Score: Hermes 0, Apollo 0."]
     }
 
-    expect answer_to("score", "apollo", won_as_apollo) == [
+    expect answer_to("score", :apollo, won_as_apollo) == [
       "Night 1: M ~> N ~> O > T ~> Y > X ~> S, late backward, winner Apollo",
       "Night 2: ?, ?, winner ?",
       "Score: Hermes 0, Apollo 1.",
@@ -423,17 +415,19 @@ test "score tells Apollo nothing of tonight until he has searched" with scenario
 }
 
 test "on a single night, score isn't a command" with scenarios {
-  role = each("hermes", "apollo", "hermes --nights 1", "apollo --nights 1")
+  role = each(Role.hermes, :apollo)
+  nights = each<Int?>(none, 1)
   with_game(() => {
-    printed = transcript(role, ["score", "quit"])
-    expect printed.contains("\n{not_a_command}\n") and printed == transcript(role, ["moo", "quit"])
+    printed = transcript(role, ["score", "quit"], nights)
+    expect printed.contains("\n{not_a_command}\n")
+    expect printed == transcript(role, ["moo", "quit"], nights)
   })
 }
 
 test "in a match, score is among the commands, both at the start and in help" with scenarios {
-  role = each("hermes", "apollo")
+  role = each(Role.hermes, :apollo)
   with_game(() => {
-    expect transcript("{role} --nights 2", ["help", "quit"]).count("\n  score  ") == 2
+    expect transcript(role, ["help", "quit"], nights: 2).count("\n  score  ") == 2
   })
 }
 
@@ -449,11 +443,11 @@ const single_night_help = """
   """
 
 test "on a single night, help has no word of score" with scenarios {
-  nights = each("", "--nights 1")
+  nights = each<Int?>(none, 1)
   with_game(() => {
-    expect transcript("hermes {nights}", ["help", "quit"])
+    expect transcript(:hermes, ["help", "quit"], nights)
       .contains(")\n{single_night_help}\nThe herd")
-    expect not transcript("apollo {nights}", ["help", "quit"]).contains("score")
+    expect not transcript(:apollo, ["help", "quit"], nights).contains("score")
   })
 }
 
@@ -462,14 +456,14 @@ test "score at every prompt adds only its recaps and the questions that follow t
   set_time_limit(120s)
   with_game(() => {
     typed = three_nights + ["quit"]
-    var rest = transcript("hermes --nights 4", typed.flat_map(line => ["score", line]))
+    var rest = transcript(:hermes, typed.flat_map(line => ["score", line]), nights: 4)
     for _ in 0..10 {
       (before, some(recap)) = rest.cut_text("Night 1: ") else panic("a recap is missing")
       question = before.lines().last() else panic("nothing was asked")
       rest = before + after(after(recap, "\nScore: "), ".\n{question}\n")
     }
 
-    expect rest == transcript("hermes --nights 4", typed)
+    expect rest == transcript(:hermes, typed, nights: 4)
   })
 }
 
@@ -479,9 +473,9 @@ const warning = "The percentages expect a repeat, but Hermes draws each night's 
 test "on a later night, a player who is Apollo is warned that 97% may be wrong" with scenarios {
   set_time_limit(120s)
   with_game(() => {
-    typed = "l h m\nl h i\nl c h\nl b g\nl b c\nl b g\ns g\n"
-      + "l h m\nl g h\nl c h\nl i j\nl e j\nl g l\ns a\n"
-    printed = run_command("apollo --seed 78 --nights 2", input: typed).stdout
+    won: List<Str> = ["l h m", "l h i", "l c h", "l b g", "l b c", "l b g", "s g"]
+    lost: List<Str> = ["l h m", "l g h", "l c h", "l i j", "l e j", "l g l", "s a"]
+    printed = transcript(:apollo, won + lost, nights: 2, seed: 78)
     second = after(printed, "\n=== Night 2 of 2 (seed 79) ===\n")
     expect second.starts_with("Apollo remembers 1 late backward night.\n{warning}\n== Hour 1 ")
     expect second.contains("\n36 routes left. Most suspected: Alder 97%, Ivy 3%.\n\n== Dawn ==")
@@ -497,7 +491,7 @@ test "on a later night, a player who is Apollo is warned that 97% may be wrong" 
 test "a watcher is warned between what Apollo remembers and each later map" with scenarios {
   set_time_limit(120s)
   with_game(() => {
-    printed = transcript("watch --nights 3", [])
+    printed = transcript(:watch, [], nights: 3)
     for (seed, remembered) in [(8, "1 late backward night"), (9, "2 late backward nights")] {
       map = chart.draw(terrain.generate(u64(seed)), :wide).join("\n")
       expect printed.contains("\nApollo remembers {remembered}.\n{warning}{map}\n")
@@ -511,7 +505,7 @@ test "a watcher is warned between what Apollo remembers and each later map" with
 test "a player who is Hermes picks his own style, so his match has no warning" with scenarios {
   set_time_limit(120s)
   with_game(() => {
-    printed = transcript("hermes --nights 3", three_nights)
+    printed = transcript(:hermes, three_nights, nights: 3)
     expect not printed.contains(warning)
     expect printed == match_as_hermes.utf8()
   })
@@ -520,16 +514,14 @@ test "a player who is Hermes picks his own style, so his match has no warning" w
 test "at dawn, a cave can be asked about and searched by its whole name" with scenarios {
   set_time_limit(120s)
   with_game(() => {
-    looks = won_as_apollo[..6]
-    printed = transcript("apollo", looks + ["routes Sage Cave", "search Sage Cave"])
+    looks = looks_at_one_path
+    printed = transcript(:apollo, looks + ["routes Sage Cave", "search Sage Cave"])
     expect printed.contains(")\n154 routes to Sage:\n")
     expect printed.ends_with("Apollo searches Sage Cave, and finds his cattle. Apollo wins!\n")
-    expect printed == transcript("apollo", looks + ["routes sage", "search sage"])
-    expect printed == transcript("apollo", looks + ["routes sage", "s s CAVE"])
+    expect printed == transcript(:apollo, looks + ["routes sage", "search sage"])
+    expect printed == transcript(:apollo, looks + ["routes sage", "s s CAVE"])
   })
 }
-
-const no_such_place = "No place on the map has that name."
 
 test "the word cave names no place, and makes no slip right" with scenarios {
   set_time_limit(120s)
@@ -545,7 +537,7 @@ test "the word cave names no place, and makes no slip right" with scenarios {
   ]
   with_game(() => {
     question = "Which cave will you search? (search A/D/G/O/P/S/W/Y)"
-    printed = transcript("apollo", won_as_apollo[..6] + slips.map(slip => slip.0) + ["quit"])
+    printed = transcript(:apollo, looks_at_one_path + slips.map(slip => slip.0) + ["quit"])
     expect after(printed, "{question}\n").lines() == slips.flat_map(slip => [slip.1, question])
   })
 }
@@ -553,7 +545,7 @@ test "the word cave names no place, and makes no slip right" with scenarios {
 test "either end of a path can be called a cave" with scenarios {
   line = each("look Nettle Olive Cave", "look Olive Cave Nettle", "l Nettle-Olive Cave")
   with_game(() => {
-    expect transcript("apollo", [line, "quit"])
+    expect transcript(:apollo, [line, "quit"])
       .contains(")\nApollo inspects Nettle-Olive: cool prints pointing to Nettle (hours 1-3).\n")
   })
 }
@@ -561,9 +553,9 @@ test "either end of a path can be called a cave" with scenarios {
 test "Hermes can drive the herd to a cave by its whole name" with scenarios {
   set_time_limit(120s)
   with_game(() => {
-    expect transcript("hermes", ["walk nettle", "back Olive Cave", "hide"])
-      == transcript("hermes", first_night)
-    expect transcript("hermes", ["walk nettle", "walk Olive Cave", "hide"])
+    expect transcript(:hermes, ["walk nettle", "back Olive Cave", "hide"])
+      == transcript(:hermes, first_night)
+    expect transcript(:hermes, ["walk nettle", "walk Olive Cave", "hide"])
       .contains("\nHermes walks the herd from Nettle to Olive.\n")
   })
 }
