@@ -4,7 +4,6 @@ import ./terrain
 import ./chart
 import ./fixtures { first_night, second_night, third_night, three_nights }
 import ./fixtures { looks_along_trail, looks_at_one_path, won_as_apollo }
-import ./fixtures { no_such_place, not_a_command }
 import ./read_back { after, caption, dawn_table }
 
 // All that some whole games print.
@@ -13,11 +12,11 @@ const watched_match: [u8] = embed "../test/watch-7-three-nights.txt"
 const match_as_hermes: [u8] = embed "../test/hermes-7-three-nights.txt"
 const match_as_apollo: [u8] = embed "../test/apollo-78-two-nights.txt"
 
-fn with_game(scene: fn()) { scenarios.run(main, autostart: false, scene) }
+pub fn with_game(scene: fn()) { scenarios.run(main, autostart: false, scene) }
 
 // Plays until the game ends or is quit, and returns what was printed. With no role or no count of
 // nights, that's left off the command line. Seed 7 makes the map that fixtures.tests shows.
-fn transcript(role: Role?, typed: [Str], nights: Int? = none, seed: u64 = 7) -> Text {
+pub fn transcript(role: Role?, typed: [Str], nights: Int? = none, seed: u64 = 7) -> Text {
   var arguments = "{role?.name else ""} --seed {seed}"
   if nights is some(count) { arguments.add(" --nights {count}") }
   outcome = run_command(arguments, input: typed.join("\n"))
@@ -46,27 +45,6 @@ test "Hermes is asked only when the herd is ready, and his trail is printed at d
   })
 }
 
-table Slip     | line: Str  | answer: Str {
-  far          | "walk a"   | "No path leads there from here."
-  retreat      | "back m"   | "The herd won't tread the same path twice."
-  open_pasture | "hide"     | "There's no cave here to hide in."
-  misspelled   | "w sparta" | "No place on the map has that name."
-  apollos      | "look m n" | "You can't do that now."
-  blank        | ""         | "That isn't a command."
-  map          | "map"      | "Meadow  >>>>>> Nettle"
-  routes       | "routes n" | "2 routes to Nettle:"
-  help         | "help"     | "You are Hermes."
-}
-
-test "a slip or a question is answered, and costs Hermes no time" with scenarios {
-  slip = each(Slip.all)
-  with_game(() => {
-    printed = transcript(:hermes, ["walk n", slip.line, "quit"])
-    expect printed.split_text("Your move?").list()[2].contains(slip.answer)
-    expect not printed.contains("== Hour 3")
-  })
-}
-
 test "a move that would leave the herd in the open is refused, and Hermes is asked again"
     with scenarios {
   with_game(() => {
@@ -92,19 +70,6 @@ test "Apollo wins by searching the right cave, and loses otherwise" with scenari
     expect won.ends_with("Apollo searches Sage Cave, and finds his cattle. Apollo wins!\n")
     expect transcript(:apollo, looks_along_trail + ["search olive"])
       .ends_with("The cattle are in Sage Cave. Hermes wins!\n")
-  })
-}
-
-test "Apollo's slips cost him neither a look nor his search" with scenarios {
-  with_game(() => {
-    early: List<Str> = ["look f g", "search sage", "walk n"]
-    late: List<Str> = ["search thyme", "look m n", "search sage"]
-    printed = transcript(:apollo, early + looks_along_trail + late)
-    expect printed.contains("No path joins Fern and Gorse.")
-    expect printed.contains("Thyme is a pasture, and the herd is in a cave.")
-    expect printed.count(guide.not_now) == 3
-    expect printed.count("\nApollo inspects") == 6
-    expect printed.ends_with("Apollo wins!\n")
   })
 }
 
@@ -313,160 +278,6 @@ test "nor does it depend on who won the first night, or on the length of the mat
   })
 }
 
-test "in a match, and only then, help explains styles and weights" with scenarios {
-  role = each(Role.hermes, :apollo)
-  nights = each(1, 2)
-  with_game(() => {
-    help = after(transcript(role, ["help", "quit"], nights), "== Hour 1 ")
-    for phrase in ["early", "midway", "late", "share of the weight that's left"] {
-      expect help.contains(phrase) == (nights > 1)
-    }
-
-    expect help.contains("possible routes that lead to a place.\n") == (nights == 1)
-    expect help.contains("map, help, quit\n")
-  })
-}
-
-// What a command prints in a four-night match, if it's typed after these. The question that it
-// answered has to be asked again.
-fn answer_to(line: Str, role: Role, typed: [Str]) -> List<Text> {
-  asked = transcript(role, typed + ["quit"], nights: 4)
-  question = asked.lines().last() else panic("nothing was asked")
-  printed = transcript(role, typed + [line, "quit"], nights: 4)
-  expect printed.starts_with(asked) and printed.ends_with("\n{question}\n")
-  printed[asked.size..].trim_suffix("{question}\n").lines().map(each => Text(each))
-}
-
-test "score recaps a match from its first prompt, in any capitals, with nothing after it"
-    with scenarios {
-  with_game(() => {
-    for line in ["score", "SCORE"] {
-      expect answer_to(line, :hermes, [])
-        == ["Night 1: M, late forward, winner ?", "Score: Hermes 0, Apollo 0."]
-    }
-
-    expect answer_to("score 2", :hermes, []) == [not_a_command]
-    expect transcript(:hermes, ["score", "quit"], nights: 4)
-      .ends_with("Apollo 0.\nThe herd is at Meadow. Your move? (walk H/L/N/R, back H/L/N/R)\n")
-  })
-}
-
-test "score gives each finished night, and then tonight as it stands" with scenarios {
-  set_time_limit(120s)
-  with_game(() => {
-    expect answer_to("score", :hermes, first_night + ["walk laurel"]) == [
-      "Night 1: M > N ~> O, early backward, winner Hermes",
-      "Night 2: M > L, late forward, winner ?",
-      "Score: Hermes 1, Apollo 0.",
-    ]
-
-    expect answer_to("score", :hermes, three_nights) == [
-      "Night 1: M > N ~> O, early backward, winner Hermes",
-      "Night 2: M > L > K, early forward, winner Hermes",
-      "Night 3: M > N > O, early forward, winner Apollo",
-      "Night 4: M, late forward, winner ?",
-      "Score: Hermes 2, Apollo 1.",
-    ]
-  })
-}
-
-test "at a cave, score gives the style that hiding there would make the night" with scenarios {
-  set_time_limit(120s)
-  with_game(() => {
-    expect answer_to("score", :hermes, first_night + ["walk laurel", "walk kestrel"]) == [
-      "Night 1: M > N ~> O, early backward, winner Hermes",
-      "Night 2: M > L > K, late forward, winner ?",
-      "Hiding now would make it early forward.",
-      "Score: Hermes 1, Apollo 0.",
-    ]
-
-    expect answer_to("score", :hermes, ["back nettle", "back olive"]) == [
-      "Night 1: M ~> N ~> O, late backward, winner ?",
-      "Hiding now would make it early backward.",
-      "Score: Hermes 0, Apollo 0.",
-    ]
-
-    to_sage: List<Str> = ["walk nettle", "back olive", "walk thyme", "walk sage"]
-    expect answer_to("score", :hermes, to_sage) == [
-      "Night 1: M > N ~> O > T > S, late backward, winner ?",
-      "Hiding now would make it midway backward.",
-      "Score: Hermes 0, Apollo 0.",
-    ]
-
-    expect answer_to("score", :hermes, to_sage + ["walk xanthe", "walk yarrow"])[1]
-      == "Hiding now would make it late backward."
-  })
-}
-
-test "score tells Apollo nothing of tonight until he has searched" with scenarios {
-  set_time_limit(120s)
-  with_game(() => {
-    for looks in [0, 3, 6] {
-      expect answer_to("score", :apollo, looks_along_trail[..looks])
-        == ["Night 1: ?, ?, winner ?", "Score: Hermes 0, Apollo 0."]
-    }
-
-    expect answer_to("score", :apollo, won_as_apollo) == [
-      "Night 1: M ~> N ~> O > T ~> Y > X ~> S, late backward, winner Apollo",
-      "Night 2: ?, ?, winner ?",
-      "Score: Hermes 0, Apollo 1.",
-    ]
-  })
-}
-
-test "on a single night, score isn't a command" with scenarios {
-  role = each(Role.hermes, :apollo)
-  nights = each<Int?>(none, 1)
-  with_game(() => {
-    printed = transcript(role, ["score", "quit"], nights)
-    expect printed.contains("\n{not_a_command}\n")
-    expect printed == transcript(role, ["moo", "quit"], nights)
-  })
-}
-
-test "in a match, score is among the commands, both at the start and in help" with scenarios {
-  role = each(Role.hermes, :apollo)
-  with_game(() => {
-    expect transcript(role, ["help", "quit"], nights: 2).count("\n  score  ") == 2
-  })
-}
-
-const single_night_help = """
-  You are Hermes. A place's initial will do for its name.
-    walk PLACE      (or w) drive the herd forward, in one hour
-    back PLACE      (or b) drive it backward, in two
-    hide            stay in this cave until dawn
-    routes [PLACE]  (or r) list the routes that Apollo thinks possible
-    map, help, quit
-  The map shows your trail, >> forward and ~> backward, and the herd as *.
-  A percentage is the share of Apollo's possible routes that lead to a place.
-  """
-
-test "on a single night, help has no word of score" with scenarios {
-  nights = each<Int?>(none, 1)
-  with_game(() => {
-    expect transcript(:hermes, ["help", "quit"], nights)
-      .contains(")\n{single_night_help}\nThe herd")
-    expect not transcript(:apollo, ["help", "quit"], nights).contains("score")
-  })
-}
-
-test "score at every prompt adds only its recaps and the questions that follow them"
-    with scenarios {
-  set_time_limit(120s)
-  with_game(() => {
-    typed = three_nights + ["quit"]
-    var rest = transcript(:hermes, typed.flat_map(line => ["score", line]), nights: 4)
-    for _ in 0..10 {
-      (before, some(recap)) = rest.cut_text("Night 1: ") else panic("a recap is missing")
-      question = before.lines().last() else panic("nothing was asked")
-      rest = before + after(after(recap, "\nScore: "), ".\n{question}\n")
-    }
-
-    expect rest == transcript(:hermes, typed, nights: 4)
-  })
-}
-
 const warning = "The percentages expect a repeat, but Hermes draws each night's style at random.\n"
   + "Only 100% is sure.\n"
 
@@ -508,54 +319,5 @@ test "a player who is Hermes picks his own style, so his match has no warning" w
     printed = transcript(:hermes, three_nights, nights: 3)
     expect not printed.contains(warning)
     expect printed == match_as_hermes.utf8()
-  })
-}
-
-test "at dawn, a cave can be asked about and searched by its whole name" with scenarios {
-  set_time_limit(120s)
-  with_game(() => {
-    looks = looks_at_one_path
-    printed = transcript(:apollo, looks + ["routes Sage Cave", "search Sage Cave"])
-    expect printed.contains(")\n154 routes to Sage:\n")
-    expect printed.ends_with("Apollo searches Sage Cave, and finds his cattle. Apollo wins!\n")
-    expect printed == transcript(:apollo, looks + ["routes sage", "search sage"])
-    expect printed == transcript(:apollo, looks + ["routes sage", "s s CAVE"])
-  })
-}
-
-test "the word cave names no place, and makes no slip right" with scenarios {
-  set_time_limit(120s)
-  slips: List<(Str, Str)> = [
-    ("search nettle cave", "Nettle is a pasture, and the herd is in a cave."),
-    ("search cave", no_such_place),
-    ("routes cave", no_such_place),
-    ("search zeus cave", no_such_place),
-    ("search sage c", not_a_command),
-    ("search sage cave cave", not_a_command),
-    ("look sage cave", not_a_command),
-    ("hide cave", not_a_command),
-  ]
-  with_game(() => {
-    question = "Which cave will you search? (search A/D/G/O/P/S/W/Y)"
-    printed = transcript(:apollo, looks_at_one_path + slips.map(slip => slip.0) + ["quit"])
-    expect after(printed, "{question}\n").lines() == slips.flat_map(slip => [slip.1, question])
-  })
-}
-
-test "either end of a path can be called a cave" with scenarios {
-  line = each("look Nettle Olive Cave", "look Olive Cave Nettle", "l Nettle-Olive Cave")
-  with_game(() => {
-    expect transcript(:apollo, [line, "quit"])
-      .contains(")\nApollo inspects Nettle-Olive: cool prints pointing to Nettle (hours 1-3).\n")
-  })
-}
-
-test "Hermes can drive the herd to a cave by its whole name" with scenarios {
-  set_time_limit(120s)
-  with_game(() => {
-    expect transcript(:hermes, ["walk nettle", "back Olive Cave", "hide"])
-      == transcript(:hermes, first_night)
-    expect transcript(:hermes, ["walk nettle", "walk Olive Cave", "hide"])
-      .contains("\nHermes walks the herd from Nettle to Olive.\n")
   })
 }
