@@ -1,5 +1,5 @@
-// Reads tables and charts back from the text that the game prints. This imports nothing of the
-// game's, so that it can't share a mistake with the code that wrote them.
+// Reads lines, tables and charts back from the text that the game prints. This imports nothing of
+// the game's, so that it can't share a mistake with the code that wrote them.
 
 // All that follows the first place where a text is printed.
 pub fn after(printed: Str, text: Str) -> Str {
@@ -38,4 +38,17 @@ pub fn caption(picture: Str, label: Str) -> Text {
   row = lines.find_where(line => line.contains(label)) else panic("there's no chart")
   middle = (lines[row].find_bytes(label) else panic("it was just found")) + label.size / 2
   lines[row + 1].pad_end(80)[middle - 3..middle + 4].trim()
+}
+
+// The lines that a match adds to its nights.
+pub fn match_lines(printed: Str) -> List<Text> {
+  printed.lines()
+    .filter(
+      line => line.starts_with("=== ")
+        or line.starts_with("Score: ")
+        or line.starts_with("Apollo remembers")
+        or line.ends_with(" the match.")
+        or line == "The match is drawn."
+    )
+    .map(line => Text(line))
 }
