@@ -55,7 +55,7 @@ test "between the computer's players, Apollo usually finds tracks, and either ma
   expect tracked >= 50
 }
 
-test "of the caves that the most routes lead to, he searches the first in the alphabet" {
+test "of the caves that the most routes lead to, Apollo searches the first in the alphabet" {
   var game = night_after([back('N'), :wait, back('I'), :wait, back('H')])
   for order in [Order.wait, back('C'), :wait, walk('B'), walk('G')] {
     _ = game.look(game.ground[game.ground.size - 1].path())
@@ -73,12 +73,12 @@ fn search_after_dull_night(remembered: [Style]) -> Place {
   choose_cave(silent_night.against_computer(sample_land(), route_of(to_olive), remembered).notes)
 }
 
-test "he looks for the habit that he remembers, and finds the herd" {
+test "Apollo looks for the habit that he remembers, and finds the herd" {
   expect search_after_dull_night([]) != at('O')
   expect search_after_dull_night([:early_forward]) == at('O')
 }
 
-test "he searches the cave with the most weight, even if more routes lead to another" {
+test "Apollo searches the cave with the most weight, even if more routes lead to another" {
   game = silent_night.play(sample_land(), route_of(to_olive), [:early_forward], now => {
     if now.notes.hour == 5 { between('M', 'N') } else { between('A', 'B') }
   })
@@ -89,7 +89,7 @@ test "he searches the cave with the most weight, even if more routes lead to ano
   expect notes.suspicions()[searched] == notes.suspicions().max()
 }
 
-test "he can choose with every style remembered, when squared weights outgrow an i128" {
+test "Apollo can choose with every style remembered, when squared weights outgrow an i128" {
   set_time_limit(120s)
   game = night_after(to_olive + List.filled(8, Order.wait), Style.all + Style.all[..2])
   total = game.notes.suspicions().sum()

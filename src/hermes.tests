@@ -3,7 +3,7 @@ import ./contest
 
 test "a seed always gives the same trail" (seed: u64) { expect trail_for(seed) == trail_for(seed) }
 
-test "he uses both gaits, and makes at least four moves" {
+test "on a first night Hermes uses both gaits, and makes at least four moves" {
   trails = List.filled_by(50, seed => trail_for(u64(seed)))
   expect trails.all(trail => trail.moves.size >= 4)
   for gait in route.Gait.all {
@@ -11,13 +11,16 @@ test "he uses both gaits, and makes at least four moves" {
   }
 }
 
-test "on a later night he drives the trail that he drew" (seed: u64, night: contest.NightCount) {
+test "on a later night Hermes drives the trail that he drew" (
+  seed: u64,
+  night: contest.NightCount,
+) {
   set_time_limit(120s)
   plan = Hermes.for_night(night, seed, terrain.generate(seed)).plan
   expect plan == if night == 1 { none } else { trail_for(seed, night) }
 }
 
-test "he draws only among the styles that the map allows" {
+test "Hermes draws only among the styles that the map allows" {
   // The cave is five paths away, so no trail is early, and a backward one hides in hour 7 at best.
   way: List<Place> = [12, 13, 14, 9, 4, 3]
   land = Land {
@@ -36,7 +39,7 @@ test "he draws only among the styles that the map allows" {
   }
 }
 
-test "he may draw any trail of a style" {
+test "Hermes may draw any trail of a style" {
   trails = route.all_by_hour(fixtures.sample_land())[10]
     .filter(trail => Style.of(trail) == :early_backward)
   var rng = random.new(1)

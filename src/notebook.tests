@@ -136,14 +136,14 @@ test "Apollo holds each route that the rules and his clues allow, once, and no o
   for seed in 0..25 { compare_with_model(seed) }
 }
 
-test "memory changes none of his routes, and weighs them as the votes fall" {
+test "memory changes none of Apollo's routes, and weighs them as the votes fall" {
   set_time_limit(120s)
   count = each(1..=8)
   var rng = random.new(count)
   compare_with_model(100 + count, List.filled_by(count, _ => Style.all[rng.below(6)]))
 }
 
-test "the same holds with every style remembered" {
+test "with every style remembered, Apollo's routes and weights agree with the model" {
   set_time_limit(120s)
   compare_with_model(7, Style.all + [:early_forward, :late_backward])
 }

@@ -170,7 +170,7 @@ test "whatever Apollo types, all that he's shown before the report follows from 
 }
 
 // The shortest and the longest come up once in hundreds of games, so drawn seeds seldom meet them.
-test "the same holds for a trail of any length" {
+test "Apollo is shown nothing secret, however long the trail is" {
   set_time_limit(120s)
   aim = each(Aim.latest_stretch, :beside_the_herd)
   seeds: List<u64> = [1173, 24, 0, 2, 6, 1, 143, 866]
@@ -178,12 +178,12 @@ test "the same holds for a trail of any length" {
   expect nights.map(game => game.trail.moves.size) == [3, 4, 5, 6, 7, 8, 9, 10]
 }
 
-test "the same holds on any map, with any mix of looks" (seed: u64, aims: [Aim; 6]) {
+test "Apollo is shown nothing secret, on any map and with any looks" (seed: u64, aims: [Aim; 6]) {
   set_time_limit(120s)
   _ = expect_nothing_secret_shown(seed, aims)
 }
 
-test "in a match, all that he's shown follows from his clues and the earlier dawns" (
+test "in a match, all that Apollo is shown follows from his clues and the earlier dawns" (
   first_seed: u64,
   aims: [Aim; 6],
 ) {
@@ -301,7 +301,7 @@ test "each recap agrees with the dawn reports and Apollo's memory, and changes n
   expect Set.of(dawns[..8].map(dawn => dawn.1)).size == 2
 }
 
-test "recaps are as true on any map, in either role" (seed: u64, is_hermes: Bool) {
+test "recaps agree with the dawns on any map, in either role" (seed: u64, is_hermes: Bool) {
   set_time_limit(120s)
   _ = expect_true_recaps(if is_hermes { :hermes } else { :apollo }, seed, 2)
 }
@@ -330,7 +330,7 @@ test "on any map, the role and the night's number alone decide who is warned" (
   expect_due_warnings(role, seed, 2)
 }
 
-test "they decide it all through the longest match, whatever Apollo remembers" {
+test "in the longest match, what Apollo remembers doesn't change who is warned" {
   set_time_limit(120s)
   expect_due_warnings(each(Role.all), 28, 9)
 }

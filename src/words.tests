@@ -65,7 +65,7 @@ test "the possible routes are listed for one place, or by example for all" {
 test "a long list of routes is cut short, and says how many it left out" {
   notes = night_after([walk('N'), walk('O'), :wait, :wait, :wait]).notes
   lines = routes(notes, at('O')).lines()
-  expect lines[13] == "  and {notes.suspicions()[at('O')] - 12} more"
+  expect lines[13] == "  and {notes.routes.count(each => each.place() == at('O')) - 12} more"
 }
 
 test match_result {

@@ -88,7 +88,8 @@ test "the computer's second trail is the same however Apollo plays, and the matc
   })
 }
 
-test "nor does it depend on who won the first night, or on the length of the match" with scenarios {
+test "the computer's second trail is the same whoever won the first, in a match of any length"
+    with scenarios {
   set_time_limit(120s)
   with_game(() => {
     search = "search {terrain.name(terrain.generate(8).caves[0])}"
