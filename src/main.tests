@@ -58,6 +58,15 @@ test "with no role, the player is asked for one" with scenarios {
   })
 }
 
+test "the role is asked for until one is given, and then the game is the same" with scenarios {
+  with_game(() => {
+    question = "Which part will you play? (hermes, apollo, watch, quit)\n"
+    printed = transcript(none, ["help", "", "W"])
+    expect printed.count(question) == 3 and printed.replace(question, "") == transcript(:watch, [])
+    expect transcript(none, ["  QUIT "]).count(question) == 1
+  })
+}
+
 test "input that ends in the middle of a game is reported" with scenarios {
   with_game(() => {
     outcome = run_command("hermes --seed 7", input: "walk n\n")

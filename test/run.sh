@@ -52,6 +52,11 @@ status=0
 "$PROGRAM" hermes --seed 7 < . > game 2> errors || status=$?
 [ "$status" = 2 ] || fail "unreadable input gave exit code $status"
 
+# Output that can't be written isn't mistaken for a finished game.
+status=0
+"$PROGRAM" watch --seed 7 > /dev/full 2> errors || status=$?
+[ "$status" = 101 ] || fail "a full disk gave exit code $status"
+
 # A question arrives before its answer is sent, even through a pipe.
 mkfifo answers questions
 timeout 30 "$PROGRAM" hermes --seed 7 < answers > questions &

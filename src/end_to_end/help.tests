@@ -4,7 +4,7 @@ import /src/command { Role }
 import /src/main { transcript, with_game }
 import /src/read_back { after }
 
-const single_night_help = """
+const hermes_help = """
   You are Hermes. A place's initial will do for its name.
     walk PLACE      (or w) drive the herd forward, in one hour
     back PLACE      (or b) drive it backward, in two
@@ -15,11 +15,27 @@ const single_night_help = """
   A percentage is the share of Apollo's possible routes that lead to a place.
   """
 
+const apollo_help = """
+  You are Apollo. A place's initial will do for its name.
+    look PLACE PLACE   (or l) inspect the path between two neighbors
+    search CAVE        (or s) at dawn, go in after the herd
+    routes [PLACE]     (or r) list the routes that the tracks still allow
+    map, help, quit
+  The map shows the prints that you've found as >>, and bare paths as x.
+  A percentage is the share of the possible routes that lead to a place.
+  """
+
+test "a question mark gives Apollo just his commands, and he's asked again" with scenarios {
+  with_game(() => {
+    question = "Which path will you inspect? (look PLACE PLACE)\n"
+    expect after(transcript(:apollo, ["?", "quit"]), question) == "{apollo_help}\n{question}"
+  })
+}
+
 test "on a single night, help has no word of score" with scenarios {
   nights = each<Int?>(none, 1)
   with_game(() => {
-    expect transcript(:hermes, ["help", "quit"], nights)
-      .contains(")\n{single_night_help}\nThe herd")
+    expect transcript(:hermes, ["help", "quit"], nights).contains(")\n{hermes_help}\nThe herd")
     expect not transcript(:apollo, ["help", "quit"], nights).contains("score")
   })
 }

@@ -98,3 +98,19 @@ test "the computer's second trail is the same whoever won the first, in a match 
       == second_trail(transcript(:watch, [], nights: 2))
   })
 }
+
+test "on a later night, a player's herd waits unasked while it's under way or hidden"
+    with scenarios {
+  set_time_limit(120s)
+  with_game(() => {
+    printed = transcript(:hermes, first_night + ["b l", "b k", "hide"], nights: 2)
+    second = after(printed, "=== Night 2")
+    expect second.count("Your move?") == 3
+    expect second.count("The herd shuffles on backward") == 2
+    expect second.count("The herd lies hidden in Kestrel Cave.\n") == 6
+    expect second.ends_with(
+      "Apollo searches Kestrel Cave, and finds his cattle. Apollo wins!\n"
+        + "Score: Hermes 1, Apollo 1.\nThe match is drawn.\n"
+    )
+  })
+}

@@ -1,7 +1,7 @@
 // How Apollo's memory changes the percentages, and the warning that they may mislead.
 import server/scenarios
 import /src/chart
-import /src/fixtures { second_night, three_nights, won_as_apollo }
+import /src/fixtures { first_night, second_night, three_nights, won_as_apollo }
 import /src/main { transcript, with_game }
 import /src/read_back { after, caption, dawn_table, match_lines }
 import /src/terrain
@@ -60,6 +60,22 @@ test "a player who is Apollo sees weights on his chart, and plain counts of rout
 
     alone = after(transcript(:apollo, ["quit"], seed: 8), hour_5)
     expect places.map(place => caption(alone, place)) == ["8%", "8%", "8%", "5%"]
+  })
+}
+
+test "routes lists places in order of weight, but with plain counts" with scenarios {
+  set_time_limit(120s)
+  with_game(() => {
+    printed = transcript(:hermes, first_night + ["b l", "b k", "routes", "quit"], nights: 2)
+    listed = printed.lines().filter(line => line.contains(" routes to "))
+    expect listed.size == 23
+    expect listed[..5] == [
+      "  12 routes to Ivy, such as M > H > I",
+      "  10 routes to Willow, such as M > N > S > R > W",
+      "  8 routes to Kestrel, such as M > H > G > F > K",
+      "  8 routes to Quince, such as M > L > K > P > Q",
+      "  18 routes to Thyme, such as M > N > O > T",
+    ]
   })
 }
 

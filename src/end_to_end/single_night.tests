@@ -2,6 +2,7 @@
 import server/scenarios
 import /src/fixtures { looks_along_trail }
 import /src/main { transcript, with_game }
+import /src/read_back { after }
 
 const watched_night: [u8] = embed "../../test/watch-7.txt"
 
@@ -33,6 +34,22 @@ test "Apollo wins by searching the right cave, and loses otherwise" with scenari
     expect won.ends_with("Apollo searches Sage Cave, and finds his cattle. Apollo wins!\n")
     expect transcript(:apollo, looks_along_trail + ["search olive"])
       .ends_with("The cattle are in Sage Cave. Hermes wins!\n")
+  })
+}
+
+test "a path that's inspected twice is marked as it was last seen, and both clues are listed"
+    with scenarios {
+  with_game(() => {
+    printed = transcript(:apollo, ["l t y", "l t y", "quit"])
+
+    // The chart's last line of marks ends with that of Thyme-Yarrow.
+    expect after(printed, "== Hour 6 ").cut_text("Urn ").0.trim_end().ends_with(" x")
+    expect after(printed, "== Hour 7 ").cut_text("Urn ").0.trim_end().ends_with(" ^")
+    expect after(printed, "== Hour 7 ").lines().last_items(3) == [
+      "  Thyme-Yarrow: no prints by hour 5",
+      "  Thyme-Yarrow: fresh prints pointing to Thyme (hours 5-6)",
+      "Which path will you inspect? (look PLACE PLACE)",
+    ]
   })
 }
 

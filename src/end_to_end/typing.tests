@@ -6,6 +6,8 @@ import /src/guide
 import /src/main { transcript, with_game }
 import /src/read_back { after }
 
+const cave_question = "Which cave will you search? (search A/D/G/O/P/S/W/Y)"
+
 table Slip     | line: Str  | answer: Str {
   far          | "walk a"   | "No path leads there from here."
   retreat      | "back m"   | "The herd won't tread the same path twice."
@@ -82,8 +84,28 @@ test "the word cave names no place, and makes no slip right" with scenarios {
     ("hide cave", not_a_command),
   ]
   with_game(() => {
-    question = "Which cave will you search? (search A/D/G/O/P/S/W/Y)"
     printed = transcript(:apollo, looks_at_one_path + slips.map(slip => slip.0) + ["quit"])
-    expect after(printed, "{question}\n").lines() == slips.flat_map(slip => [slip.1, question])
+    expect after(printed, "{cave_question}\n").lines()
+      == slips.flat_map(slip => [slip.1, cave_question])
+  })
+}
+
+test "a chart's brackets are no part of a cave's name" with scenarios {
+  set_time_limit(120s)
+  with_game(() => {
+    printed = transcript(:apollo, looks_at_one_path + ["search [Sage]", "quit"])
+    expect after(printed, "{cave_question}\n") == "{no_such_place}\n{cave_question}\n"
+  })
+}
+
+fn typed_in_match(line: Str) -> Text { transcript(:hermes, [line, "quit"], nights: 2) }
+
+test "a dash counts as a space, except beside score" with scenarios {
+  with_game(() => {
+    expect typed_in_match("-score").contains(")\n{not_a_command}\nThe herd is at Meadow.")
+    expect typed_in_match("map -") == typed_in_match("map")
+    expect typed_in_match("-help") == typed_in_match("help")
+    expect typed_in_match("walk-nettle")
+      .contains(")\nHermes walks the herd from Meadow to Nettle.\n")
   })
 }
