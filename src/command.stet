@@ -18,9 +18,12 @@ pub type Command =
 pub type Mistake = unknown_command | unknown_place
 
 pub fn parse(line: [u8]) -> Command {
-  // A path is printed as Nettle-Olive, so it can be typed that way too.
+  // `score` must be alone on its line. With a dash before or after it, it's no command.
+  if line.trim().equals_no_case_ascii("score") { return :score }
+
+  // Anywhere else a dash counts as a space, so that a path can be typed as Nettle-Olive.
   lowered = line.lower_ascii().utf8_lossy().replace("-", " ")
-  match words_without_suffixes(lowered) {
+  match drop_cave_words_or_refuse(lowered) {
     ["walk" | "w", to] => :drive(place(to), :forward)
     ["back" | "b", to] => :drive(place(to), :backward)
     ["hide"] => :hide
@@ -28,7 +31,6 @@ pub fn parse(line: [u8]) -> Command {
     ["search" | "s", cave] => :search(place(cave))
     ["routes" | "r"] => :routes(none)
     ["routes" | "r", to] => :routes(place(to))
-    ["score"] if not line.has('-') => :score  // Not even a dash may follow it.
     ["map"] => :map
     ["help" | "?"] => :help
     ["quit"] => :quit
@@ -36,9 +38,9 @@ pub fn parse(line: [u8]) -> Command {
   }
 }
 
-// A cave is printed as Sage Cave, so that word may follow any place once, and adds nothing. The
-// first two words follow no place, so they're kept.
-fn words_without_suffixes(line: Str) -> List<Str> {
+// Returns a line's words, without any `cave` that follows a place, as in Sage Cave. Refuses a line
+// in which it follows one place twice. The first two words follow no place, so they're kept.
+fn drop_cave_words_or_refuse(line: Str) -> List<Str> {
   var kept = List<Str>(), was_suffix = false
   for word in line.words() {
     is_suffix = kept.size >= 2 and word == "cave"

@@ -10,6 +10,10 @@ expect parse("routes") == :routes(none) and parse("r o") == :routes(at('O'))
 expect parse("score") == :score and parse(" SCORE ") == :score
 expect parse("score 2") fails :unknown_command
 expect parse("score -") fails :unknown_command
+expect parse("-score") fails :unknown_command
+expect parse("\tscore\r") == :score
+expect parse("map -") == :map and parse("-help") == :help
+expect parse("walk-nettle") == :drive(at('N'), :forward)
 expect parse("sc") fails :unknown_command
 expect parse("look n") fails :unknown_command
 expect parse("walk nettles") fails :unknown_place
