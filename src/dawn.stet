@@ -1,6 +1,7 @@
 // The report that ends a game: the true trail beside Apollo's suspicions.
 import unicode
 import ./chart
+import ./contest { Outcome }
 import ./night { Night }
 import ./notebook { Notebook }
 import ./route { Hour, Route, last_hour }
@@ -14,12 +15,11 @@ pub fn report(game: Night, searched: Place) -> Text {
   require game.is_dawn()
 
   // The verdict is on the real trail, and the cave that Apollo really chose.
-  claim before words.verdict(trail, cave) { trail == game.trail and cave == searched }
+  claim before words.verdict(told) { told.trail == game.trail and told.searched == searched }
   claim words.verdict called
 
-  [charts(game), timeline(game), reckoning(game.notes), words.verdict(game.trail, searched)].join(
-    "\n\n"
-  )
+  verdict = words.verdict(Outcome { trail: game.trail, searched })
+  [charts(game), timeline(game), reckoning(game.notes), verdict].join("\n\n")
 }
 
 fn charts(game: Night) -> Text {

@@ -127,14 +127,18 @@ test "on a later night, each row of the table has what Apollo thought, by his me
 test "Apollo wins with just one of the eight caves, which is the herd's" (seed: u64) {
   game = random_hours(seed)[9]
   cave = game.trail.moves[game.trail.moves.size - 1].to
-  expect game.land.caves.filter(each => words.verdict(game.trail, each).ends_with("Apollo wins!"))
-    == [cave]
+  winning = game.land.caves.filter(searched => {
+    words.verdict(Outcome { trail: game.trail, searched }).ends_with("Apollo wins!")
+  })
+
+  expect winning == [cave]
 }
 
 test "the report ends with the verdict on the cave that was searched" (seed: u64, choice: u8) {
   game = random_hours(seed)[9]
   searched = game.land.caves[Int(choice) % 8]
-  expect report(game, searched).ends_with("\n\n{words.verdict(game.trail, searched)}")
+  verdict = words.verdict(Outcome { trail: game.trail, searched })
+  expect report(game, searched).ends_with("\n\n{verdict}")
 }
 
 // The places with 100% under them.

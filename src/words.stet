@@ -1,5 +1,5 @@
 // Puts moves, clues, suspicions and scores into words.
-import ./contest { Round, Score }
+import ./contest { Outcome, Round, Score }
 import ./memory { Weight }
 import ./notebook { Notebook }
 import ./route { Gait, Move, Refusal, Route, last_hour }
@@ -121,10 +121,12 @@ pub fn spelled(candidate: Route) -> Text {
   text
 }
 
-pub fn verdict(trail: Route, searched: Place) -> Text {
-  search = "Apollo searches {name(searched)} Cave"
-  if searched == trail.place() { return "{search}, and finds his cattle. Apollo wins!" }
-  "{search}, and finds only bats.\nThe cattle are in {name(trail.place())} Cave. Hermes wins!"
+pub fn verdict(outcome: Outcome) -> Text {
+  search = "Apollo searches {name(outcome.searched)} Cave"
+  if outcome.is_found() { return "{search}, and finds his cattle. Apollo wins!" }
+
+  cave = name(outcome.trail.place())
+  "{search}, and finds only bats.\nThe cattle are in {cave} Cave. Hermes wins!"
 }
 
 // The rules end with a blank line, so the first night needs none before it.

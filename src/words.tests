@@ -32,8 +32,9 @@ test "each hour of a trail is told" {
 
 test "Apollo wins only by searching the herd's cave" {
   trail = route_of([walk('N'), walk('O')])
-  expect verdict(trail, at('O')) == "Apollo searches Olive Cave, and finds his cattle. Apollo wins!"
-  expect verdict(trail, at('S'))
+  expect verdict(Outcome { trail, searched: at('O') })
+    == "Apollo searches Olive Cave, and finds his cattle. Apollo wins!"
+  expect verdict(Outcome { trail, searched: at('S') })
     == "Apollo searches Sage Cave, and finds only bats.\nThe cattle are in Olive Cave. Hermes wins!"
 }
 
@@ -103,8 +104,10 @@ test "a place or a path can be typed just as a sentence has it" (seed: u64, sear
   set_time_limit(120s)
   trail = fixtures.trail_for(seed)
   var names = List<(Text, Place)>()
-  names.push((part(verdict(trail, searched), "searches ", ","), searched))
-  names.push((part(verdict(trail, terrain.meadow), "cattle are in ", "."), trail.place()))
+  names.push((part(verdict(Outcome { trail, searched }), "searches ", ","), searched))
+
+  lost = verdict(Outcome { trail, searched: terrain.meadow })
+  names.push((part(lost, "cattle are in ", "."), trail.place()))
   if trail.stage() == :hidden {
     names.push((part(latest_hour(trail), " in ", "."), trail.place()))
   }
