@@ -14,34 +14,36 @@ pub const rules = """
   - At dawn he searches one cave, and wins if the herd is in it.
   """
 
-const hermes_commands = """
-  You are Hermes. A place's initial will do for its name.
-    walk PLACE      (or w) drive the herd forward, in one hour
-    back PLACE      (or b) drive it backward, in two
-    hide            stay in this cave until dawn
-    routes [PLACE]  (or r) list the routes that Apollo thinks possible
-  """
+// A role's help. A single night leaves `score` out of the commands, and explains a percentage by
+// `plain_percentage` where a match explains styles and weights.
+pub type Help { commands: Text, plain_percentage: Text }
 
-const hermes_score = "  score           recap the match, and see what style hiding would give"
+pub const hermes_help = Help {
+  commands: """
+    You are Hermes. A place's initial will do for its name.
+      walk PLACE      (or w) drive the herd forward, in one hour
+      back PLACE      (or b) drive it backward, in two
+      hide            stay in this cave until dawn
+      routes [PLACE]  (or r) list the routes that Apollo thinks possible
+      score           recap the match, and see what style hiding would give
+      map, help, quit
+    The map shows your trail, >> forward and ~> backward, and the herd as *.
+    """,
+  plain_percentage: "A percentage is the share of Apollo's possible routes that lead to a place.",
+}
 
-const hermes_basics = """
-    map, help, quit
-  The map shows your trail, >> forward and ~> backward, and the herd as *.
-  """
-
-const apollo_commands = """
-  You are Apollo. A place's initial will do for its name.
-    look PLACE PLACE   (or l) inspect the path between two neighbors
-    search CAVE        (or s) at dawn, go in after the herd
-    routes [PLACE]     (or r) list the routes that the tracks still allow
-  """
-
-const apollo_score = "  score              recap the match so far"
-
-const apollo_basics = """
-    map, help, quit
-  The map shows the prints that you've found as >>, and bare paths as x.
-  """
+pub const apollo_help = Help {
+  commands: """
+    You are Apollo. A place's initial will do for its name.
+      look PLACE PLACE   (or l) inspect the path between two neighbors
+      search CAVE        (or s) at dawn, go in after the herd
+      routes [PLACE]     (or r) list the routes that the tracks still allow
+      score              recap the match so far
+      map, help, quit
+    The map shows the prints that you've found as >>, and bare paths as x.
+    """,
+  plain_percentage: "A percentage is the share of the possible routes that lead to a place.",
+}
 
 const styles_and_weights = """
   Every route has a style. It's early if the herd's first hour in hiding is hour
@@ -53,22 +55,11 @@ const styles_and_weights = """
   A percentage is a place's share of the weight that's left.
   """
 
-pub fn hermes_help(round: Round) -> Text {
-  if round.is_in_match() {
-    return "{hermes_commands}\n{hermes_score}\n{hermes_basics}\n{styles_and_weights}"
-  }
+pub fn Help.for_round(self, round: Round) -> Text {
+  if round.is_in_match() { return "{@commands}\n{styles_and_weights}" }
 
-  "{hermes_commands}\n{hermes_basics}\n"
-    + "A percentage is the share of Apollo's possible routes that lead to a place."
-}
-
-pub fn apollo_help(round: Round) -> Text {
-  if round.is_in_match() {
-    return "{apollo_commands}\n{apollo_score}\n{apollo_basics}\n{styles_and_weights}"
-  }
-
-  "{apollo_commands}\n{apollo_basics}\n"
-    + "A percentage is the share of the possible routes that lead to a place."
+  without_score = @commands.lines().filter(line => not line.starts_with("  score "))
+  "{without_score.join("\n")}\n{@plain_percentage}"
 }
 
 pub const percentage_warning = """

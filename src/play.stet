@@ -192,8 +192,8 @@ fn introduce(role: Role, land: Land, round: Round) {
   match role {
     :watch => Console.print(chart.draw(land, :wide).join("\n"))
     _ if round.night > 1 => {}
-    :hermes => Console.print(guide.hermes_help(round))
-    :apollo => Console.print(guide.apollo_help(round))
+    :hermes => Console.print(guide.hermes_help.for_round(round))
+    :apollo => Console.print(guide.apollo_help.for_round(round))
   }
 }
 

@@ -40,7 +40,8 @@ pub fn ask_order(edit input: io.Reader, game: Night, round: Round) -> Order {
 
   picture = chart.for_hermes(game.trail, game.notes)
   question = words.choices(game.land, game.trail)
-  (help, so_far) = (guide.hermes_help(round), recap.for_hermes(round, game.land, game.trail))
+  (help, so_far) =
+    (guide.hermes_help.for_round(round), recap.for_hermes(round, game.land, game.trail))
   Console.print(picture)
   loop {
     order: Order = match ask(edit input, question, game.notes, round, picture, help, so_far) {
@@ -77,7 +78,7 @@ pub fn ask_path(edit input: io.Reader, notes: Notebook, round: Round) -> Footpat
 
   picture = chart.for_apollo(notes)
   question = "Which path will you inspect? (look PLACE PLACE)"
-  (help, so_far) = (guide.apollo_help(round), recap.for_apollo(round))
+  (help, so_far) = (guide.apollo_help.for_round(round), recap.for_apollo(round))
   Console.print(picture)
   loop {
     match ask(edit input, question, notes, round, picture, help, so_far) {
@@ -102,7 +103,7 @@ pub fn ask_cave(edit input: io.Reader, notes: Notebook, round: Round) -> Place {
   picture = chart.for_apollo(notes)
   question =
     "Which cave will you search? (search {notes.land.caves.map(terrain.initial).join("/")})"
-  (help, so_far) = (guide.apollo_help(round), recap.for_apollo(round))
+  (help, so_far) = (guide.apollo_help.for_round(round), recap.for_apollo(round))
   Console.print(picture)
   loop {
     match ask(edit input, question, notes, round, picture, help, so_far) {
