@@ -7,11 +7,41 @@ import ./guide
 import ./night { Night }
 import ./notebook { Notebook }
 import ./recap
-import ./route { Order }
+import ./route { Order, Route }
 import ./terrain { Footpath, Place, name }
 import ./words
 
 pub type Stopped = quit | input_ended
+
+// A question, and all that a player can be shown until he answers it.
+type Prompt {
+  question: Text,
+  picture: Text,         // shown first, and for `map`
+  notes: read Notebook,  // for `routes`
+  help: Text,            // for `help`
+  so_far: Text?,         // for `score`, where that's a command
+}
+
+fn Prompt.for_hermes(trail: Route, notes: Notebook, round: Round) -> Prompt {
+  Prompt {
+    question: words.choices(notes.land, trail),
+    picture: chart.for_hermes(trail, notes),
+    notes,
+    help: guide.hermes_help.for_round(round),
+    so_far: recap.for_hermes(round, notes.land, trail),
+  }
+}
+
+// Apollo's prompts must get nothing of tonight but his notebook.
+fn Prompt.for_apollo(question: Str, notes: Notebook, round: Round) -> Prompt {
+  Prompt {
+    question,
+    picture: chart.for_apollo(notes),
+    notes,
+    help: guide.apollo_help.for_round(round),
+    so_far: recap.for_apollo(round),
+  }
+}
 
 pub fn ask_role(edit input: io.Reader) -> Role {
   loop {
@@ -36,15 +66,14 @@ pub fn ask_order(edit input: io.Reader, game: Night, round: Round) -> Order {
   }
 
   // His recap is of this match, and of the trail as it stands.
-  claim before ask(so_far: shown) { shown == recap.for_hermes(round, game.land, game.trail) }
+  claim before ask(_, asked) {
+    asked.so_far == recap.for_hermes(round, game.land, game.trail)
+  }
 
-  picture = chart.for_hermes(game.trail, game.notes)
-  question = words.choices(game.land, game.trail)
-  (help, so_far) =
-    (guide.hermes_help.for_round(round), recap.for_hermes(round, game.land, game.trail))
-  Console.print(picture)
+  prompt = Prompt.for_hermes(game.trail, game.notes, round)
+  Console.print(prompt.picture)
   loop {
-    order: Order = match ask(edit input, question, game.notes, round, picture, help, so_far) {
+    order: Order = match ask(edit input, prompt) {
       :drive(to, gait) => :drive(to, gait)
       :hide => :wait
       else => {
@@ -74,14 +103,12 @@ pub fn ask_path(edit input: io.Reader, notes: Notebook, round: Round) -> Footpat
     if typed is :look(path) and notes.land.paths.has(path) { succeeds and result == path }
   }
 
-  claim before ask(so_far: shown) { shown == recap.for_apollo(round) }
+  claim before ask(_, asked) { asked.so_far == recap.for_apollo(round) }
 
-  picture = chart.for_apollo(notes)
-  question = "Which path will you inspect? (look PLACE PLACE)"
-  (help, so_far) = (guide.apollo_help.for_round(round), recap.for_apollo(round))
-  Console.print(picture)
+  prompt = Prompt.for_apollo("Which path will you inspect? (look PLACE PLACE)", notes, round)
+  Console.print(prompt.picture)
   loop {
-    match ask(edit input, question, notes, round, picture, help, so_far) {
+    match ask(edit input, prompt) {
       :look(path) if notes.land.paths.has(path) => return path
       :look(path) => Console.print("No path joins {name(path.low)} and {name(path.high)}.")
       else => Console.print(guide.not_now)
@@ -98,15 +125,13 @@ pub fn ask_cave(edit input: io.Reader, notes: Notebook, round: Round) -> Place {
     if typed is :search(place) and notes.land.caves.has(place) { succeeds and result == place }
   }
 
-  claim before ask(so_far: shown) { shown == recap.for_apollo(round) }
+  claim before ask(_, asked) { asked.so_far == recap.for_apollo(round) }
 
-  picture = chart.for_apollo(notes)
-  question =
-    "Which cave will you search? (search {notes.land.caves.map(terrain.initial).join("/")})"
-  (help, so_far) = (guide.apollo_help.for_round(round), recap.for_apollo(round))
-  Console.print(picture)
+  caves = notes.land.caves.map(terrain.initial).join("/")
+  prompt = Prompt.for_apollo("Which cave will you search? (search {caves})", notes, round)
+  Console.print(prompt.picture)
   loop {
-    match ask(edit input, question, notes, round, picture, help, so_far) {
+    match ask(edit input, prompt) {
       :search(place) if notes.land.has_cave(place) => return place
       :search(place) => Console.print("{name(place)} is a pasture, and the herd is in a cave.")
       else => Console.print(guide.not_now)
@@ -115,20 +140,12 @@ pub fn ask_cave(edit input: io.Reader, notes: Notebook, round: Round) -> Place {
 }
 
 // Deals with typing mistakes and the commands that every prompt has, and returns any other.
-fn ask(
-  edit input: io.Reader,
-  question: Str,
-  notes: Notebook,
-  round: Round,
-  picture: Str,
-  help: Str,
-  so_far: Str,
-) -> Command {
+fn ask(edit input: io.Reader, prompt: Prompt) -> Command {
   // `score` never reaches the game, so it can't be taken for a move or cost a turn.
   claim if succeeds { last command.parse returned result and result != :score }
 
   loop {
-    Console.print(question)
+    Console.print(prompt.question)
     line = input.read_line() else fail Stopped.input_ended
     typed = command.parse(line) catch mistake {
       Console.print(guide.correction(mistake))
@@ -136,11 +153,11 @@ fn ask(
     }
 
     match typed {
-      :routes(to) => Console.print(words.routes(notes, to))
-      :score if round.is_in_match() => Console.print(so_far)
+      :routes(to) => Console.print(words.routes(prompt.notes, to))
+      :score if prompt.so_far is some(so_far) => Console.print(so_far)
       :score => Console.print(guide.correction(:unknown_command))
-      :map => Console.print(picture)
-      :help => Console.print(help)
+      :map => Console.print(prompt.picture)
+      :help => Console.print(prompt.help)
       :quit => fail Stopped.quit
       else => return typed
     }

@@ -1,11 +1,12 @@
-// What `score` prints: a line for each night of the match so far, and then the score.
+// What `score` prints: a line for each night of the match so far, and then the score. A single
+// night has no recap.
 import ./contest { Outcome, Round }
 import ./route { Route }
 import ./style { Style }
 import ./terrain { Land }
 import ./words
 
-pub fn for_hermes(round: Round, land: Land, trail: Route) -> Text {
+pub fn for_hermes(round: Round, land: Land, trail: Route) -> Text? {
   var tonight = "{described(trail)}, winner ?"
   if Style.if_hidden(land, trail) is some(style) {
     tonight.add("\nHiding now would make it {style.phrase}.")
@@ -15,9 +16,11 @@ pub fn for_hermes(round: Round, land: Land, trail: Route) -> Text {
 }
 
 // Apollo learns nothing of tonight's trail until he has searched, so this isn't given it.
-pub fn for_apollo(round: Round) -> Text { with_earlier_nights(round, "?, ?, winner ?") }
+pub fn for_apollo(round: Round) -> Text? { with_earlier_nights(round, "?, ?, winner ?") }
 
-fn with_earlier_nights(round: Round, tonight: Str) -> Text {
+fn with_earlier_nights(round: Round, tonight: Str) -> Text? {
+  if not round.is_in_match() { return none }
+
   var text = ""
   for at, outcome in round.earlier {
     text.add("Night {at + 1}: {described(outcome.trail)}, winner {winner(outcome)}\n")
