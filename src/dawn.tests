@@ -1,7 +1,7 @@
 import random
 import /test/silent_night
 import ./fixtures { at, back, between, night_after, walk }
-import ./memory { Weight }
+import ./memory { Memory, Weight }
 import ./read_back { caption, dawn_charts, dawn_table }
 import ./route { Gait, Move }
 import ./style { Style }
@@ -35,18 +35,16 @@ fn random_path(edit rng: random.Rng, game: Night) -> Footpath {
 // Plays a night at random, and returns how it stood at the end of each hour.
 fn random_hours(seed: u64, remembered: [Style] = []) -> List<Night> {
   land = terrain.generate(seed)
-  var rng = random.new(seed), trail = Route.at_dusk(), hours = List<Night>()
+  var rng = random.new(seed), trail = Route.at_dusk()
   while trail.hour < last_hour {
     trail = trail.after(rng.choice(trail.legal_orders(land)) else panic("Hermes is stuck"))
   }
 
-  _ = silent_night.play(
-    land,
-    trail,
-    remembered,
-    game => random_path(edit rng, game),
-    after_hour: game => hours.push(game),
-  )
+  var game = Night(land, Memory(land, remembered)), hours = List<Night>()
+  while not game.is_dawn() {
+    silent_night.play_hour(edit game, trail, now => random_path(edit rng, now))
+    hours.push(game)
+  }
 
   hours
 }
