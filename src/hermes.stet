@@ -43,8 +43,7 @@ pub fn Hermes.choose_order(edit self, land: Land, trail: Route) -> Order {
 
   legal = trail.legal_orders(land)
   if @plan is some(plan) {
-    // He also waits for a player who is Hermes, whose trail isn't the planned one.
-    planned = if trail.stage() == :ready { order_in_hour(plan, trail.hour + 1) } else { Order.wait }
+    planned = order_in_hour(plan, trail.hour + 1)
     return legal.first_where(order => order == planned) else panic("the plan keeps to the rules")
   }
 

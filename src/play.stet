@@ -11,6 +11,7 @@ import ./memory { Memory }
 import ./night { Night }
 import ./notebook { Notebook }
 import ./prompts
+import ./route { Order }
 import ./style { Style }
 import ./terrain { Land }
 import ./words
@@ -29,7 +30,11 @@ pub fn run_match(edit input: io.Reader, role: Role, seed: u64, nights: NightCoun
   // The map and the computer's Hermes come from the seed and the night alone.
   claim before run(_, _, land, _, opponent, round) {
     land == terrain.generate(round.seed(seed))
-      and opponent == Hermes.for_night(round.night, round.seed(seed), land)
+      and if role == :hermes {
+        opponent is none
+      } else {
+        opponent == Hermes.for_night(round.night, round.seed(seed), land)
+      }
   }
 
   // Apollo's memory holds exactly the trails of the earlier dawns, and is made from nothing else.
@@ -65,7 +70,7 @@ pub fn run_match(edit input: io.Reader, role: Role, seed: u64, nights: NightCoun
       Console.print(words.opening(round, night_seed, memory.styles))
     }
 
-    opponent = Hermes.for_night(night, night_seed, land)
+    opponent = if role == :hermes { none } else { Hermes.for_night(night, night_seed, land) }
     outcomes.push(run(edit input, role, land, memory, opponent, round))
     if round.is_in_match() { Console.print(words.score(contest.score(outcomes))) }
   }
@@ -80,15 +85,17 @@ spec fn is_score_so_far(points: Score) -> Bool {
     )
 }
 
-// Plays one night.
+// Plays one night. `opponent` is the computer's Hermes, or none if the player has that part.
 fn run(
   edit input: io.Reader,
   role: Role,
   land: Land,
   memory: Memory,
-  opponent: Hermes,
+  opponent: Hermes?,
   round: Round,
 ) -> Outcome uses Console, Stdin, files.read {
+  proved require (opponent is none) == (role == :hermes)
+
   // The computer's Apollo chooses each look, and his search, from his notebook alone.
   claim before Night.look(game, path) {
     role == :apollo or last apollo.choose_path(game.notes) returned path
@@ -149,6 +156,7 @@ fn run(
     // Each time around is one hour, and leaves no look untaken.
     invariant not game.notes.may_look() and game.trail.hour == hermes_turn.calls.size
     invariant is_as_left(game, land, memory) and game.notes.memory == memory
+    invariant (thief is none) == (role == :hermes)
 
     hermes_turn(edit input, role, edit game, edit thief, round)
     if game.notes.may_look() { apollo_turn(edit input, role, edit game, round) }
@@ -201,10 +209,11 @@ fn hermes_turn(
   edit input: io.Reader,
   role: Role,
   edit game: Night,
-  edit thief: Hermes,
+  edit thief: Hermes?,
   round: Round,
 ) {
-  proved require not game.is_dawn()
+  proved require not game.is_dawn() and (thief is none) == (role == :hermes)
+  claim (thief is none) == (role == :hermes)
   claim if succeeds { game.trail.hour == (old game).trail.hour + 1 }
   claim if succeeds { game.notes == (old game).notes.an_hour_later() }
   claim game.notes.memory == (old game).notes.memory
@@ -213,10 +222,13 @@ fn hermes_turn(
   // The hour is spent on the order that Hermes gave. A player is asked whenever the herd is ready.
   claim before Night.pass_hour(moved, order) {
     moved == old game
-      and if role == :hermes and moved.trail.stage() == :ready {
+      and moved.trail.refusal(moved.land, order) is none
+      and if role != :hermes {
+        last Hermes.choose_order(_, moved.land, moved.trail) returned order
+      } else if moved.trail.stage() == :ready {
         last prompts.ask_order(_, moved) returned order
       } else {
-        last Hermes.choose_order(_, moved.land, moved.trail) returned order
+        order == :wait
       }
   }
 
@@ -231,11 +243,12 @@ fn hermes_turn(
 
   Console.print(words.next_hour(game.notes))
 
-  // A herd that's under way or hidden can only wait, so the player isn't asked.
-  order = if role == :hermes and game.trail.stage() == :ready {
+  order = if edit thief is some(computer) {
+    computer.choose_order(game.land, game.trail)
+  } else if game.trail.stage() == :ready {
     prompts.ask_order(edit input, game, round)
   } else {
-    thief.choose_order(game.land, game.trail)
+    Order.wait  // A herd that's under way or hidden can only wait, so the player isn't asked.
   }
 
   // allow(slow-guard): the order is checked again only ten times in a game.
