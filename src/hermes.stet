@@ -8,20 +8,19 @@ import ./terrain { Land, Place }
 const earliest_rest_hour = 8
 
 // On a first night he wanders, an hour at a time. On later ones he has a whole trail planned.
-pub type Hermes { rng: random.Rng, pub readonly plan: Route? = none }
+pub type Hermes = wanderer(rng: random.Rng) | follower(plan: Route)
 
 // Stream 0 of the seed makes the map.
-pub fn Hermes.new(seed: u64) -> Hermes { Hermes { rng: random.stream(seed, 1) } }
+pub fn Hermes.new(seed: u64) -> Hermes { :wanderer(random.stream(seed, 1)) }
 
 // The seed is the one that made tonight's map. He's told nothing of how earlier nights went.
 pub fn Hermes.for_night(night: Int, seed: u64, land: Land) -> Hermes {
-  claim if night == 1 { result == Hermes(seed) and result.plan is none }
+  claim if night == 1 { result == Hermes(seed) and result is :wanderer(_) }
 
   if night == 1 { return Hermes(seed) }
 
   var rng = random.stream(seed, night)
-  plan = draw_trail(edit rng, route.all_by_hour(land)[route.last_hour])
-  Hermes { rng, plan }
+  :follower(draw_trail(edit rng, route.all_by_hour(land)[route.last_hour]))
 }
 
 // The style is drawn first, so that one with few trails is as likely as one with thousands.
@@ -35,29 +34,29 @@ pub fn Hermes.choose_order(edit self, land: Land, trail: Route) -> Order {
   proved require trail.hour < route.last_hour and trail.can_hide_by_dawn(land)
   claim trail.refusal(land, result) is none
 
-  // With no plan, he waits before hour 8 only when he can't set out.
-  claim @plan == old @plan
-  claim if @plan is none and result == :wait and trail.hour + 1 < 8 {
+  // A wanderer stays one, and a follower keeps his plan.
+  claim if old self is :wanderer(_) { self is :wanderer(_) } else { self == old self }
+
+  // A wanderer waits before hour 8 only when he can't set out.
+  claim if self is :wanderer(_) and result == :wait and trail.hour + 1 < 8 {
     every to: Place, gait: Gait { trail.refusal(land, :drive(to, gait)) is not none }
   }
 
   legal = trail.legal_orders(land)
-  if @plan is some(plan) {
-    planned = order_in_hour(plan, trail.hour + 1)
-    return legal.first_where(order => order == planned) else panic("the plan keeps to the rules")
+  match edit self {
+    :wanderer(rng) => wander(edit rng, legal, trail.hour + 1)
+    :follower(plan) => follow(plan, legal, trail.hour + 1)
   }
-
-  drives = legal.filter(order => order != :wait)
-  orders = if trail.hour + 1 < earliest_rest_hour and not drives.is_empty() {
-    drives
-  } else {
-    legal
-  }
-
-  orders[@rng.below(orders.size)]
 }
 
-fn order_in_hour(plan: Route, hour: Int) -> Order {
-  move = plan.moves.first_where(each => each.hour == hour) else return :wait
-  :drive(move.to, move.gait)
+fn wander(edit rng: random.Rng, legal: [Order], hour: Int) -> Order {
+  drives = legal.filter(order => order != :wait)
+  orders = if hour < earliest_rest_hour and not drives.is_empty() { drives[..] } else { legal }
+  orders[rng.below(orders.size)]
+}
+
+fn follow(plan: Route, legal: [Order], hour: Int) -> Order {
+  move = plan.moves.first_where(each => each.hour == hour)
+  planned = if move is some(made) { :drive(made.to, made.gait) } else { Order.wait }
+  legal.first_where(order => order == planned) else panic("the plan keeps to the rules")
 }

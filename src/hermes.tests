@@ -1,6 +1,11 @@
 import ./fixtures { trail_for }
 import ./contest
 
+fn Hermes.plan(self) -> Route? {
+  :follower(plan) = self else return none
+  plan
+}
+
 test "a seed always gives the same trail" (seed: u64) { expect trail_for(seed) == trail_for(seed) }
 
 test "on a first night Hermes uses both gaits, and makes at least four moves" {
@@ -16,7 +21,7 @@ test "on a later night Hermes drives the trail that he drew" (
   night: contest.NightCount,
 ) {
   set_time_limit(120s)
-  plan = Hermes.for_night(night, seed, terrain.generate(seed)).plan
+  plan = Hermes.for_night(night, seed, terrain.generate(seed)).plan()
   expect plan == if night == 1 { none } else { trail_for(seed, night) }
 }
 
@@ -29,7 +34,7 @@ test "Hermes draws only among the styles that the map allows" {
   }
 
   styles = List.filled_by(90, seed => {
-    Style.of(Hermes.for_night(2, u64(seed), land).plan else panic("there's no plan"))
+    Style.of(Hermes.for_night(2, u64(seed), land).plan() else panic("there's no plan"))
   })
 
   for style in Style.all {
