@@ -7,14 +7,15 @@ import ./dawn
 import ./guide
 import ./hermes { Hermes }
 import ./night { Night }
-import ./play
+import ./play_match
+import ./play_night
 import ./prompts { Stopped }
 
-// A night is played and reported only by these parts of play.run, so their claims cover every game.
-claim never uses Hermes.choose_order except [play.hermes_turn]
-claim never uses Night.look except [play.apollo_turn]
-claim never uses Night.pass_hour except [play.hermes_turn]
-claim never uses dawn.report except [play.end_night]
+// Only these parts of run_night play or report a night, so their claims cover every game.
+claim never uses Hermes.choose_order except [play_night.hermes_turn]
+claim never uses Night.look except [play_night.apollo_turn]
+claim never uses Night.pass_hour except [play_night.hermes_turn]
+claim never uses dawn.report except [play_night.end_night]
 
 // A hidden pursuit, in which Hermes can make hoofprints point the wrong way.
 data Options {
@@ -32,7 +33,7 @@ const random_seed_count = 100_000
 fn start(chosen: Role?, seed: u64, nights: NightCount) uses Console, Stdin, files.read {
   var input = io.stdin()
   role = chosen else prompts.ask_role(edit input)
-  play.run_match(edit input, role, seed, nights)
+  play_match.run_match(edit input, role, seed, nights)
 }
 
 fn main() -> u8 {
