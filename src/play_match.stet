@@ -3,6 +3,7 @@
 import io
 import ./command { Role }
 import ./contest { NightCount, Outcome, Round, Score }
+import ./guide
 import ./hermes { Hermes }
 import ./memory { Memory }
 import ./play_night { run_night }
@@ -47,6 +48,14 @@ pub fn run_match(edit input: io.Reader, role: Role, seed: u64, nights: NightCoun
     }
   }
 
+  // Memory expects habits that the computer's Hermes doesn't have. That's said just before each
+  // later night against him, so that no percentage comes first.
+  claim before run_night(_, _, _, _, _, round) {
+    if role != :hermes and round.night > 1 {
+      last Console.print(said) returned _ and said == guide.percentage_warning
+    }
+  }
+
   // The score counts each night's verdict once, and only a finished match has a result.
   claim before words.score(points) { is_score_so_far(points) }
   claim before words.match_result(points) {
@@ -66,12 +75,16 @@ pub fn run_match(edit input: io.Reader, role: Role, seed: u64, nights: NightCoun
       Console.print(words.opening(round, night_seed, memory.styles))
     }
 
+    if role != :hermes and night > 1 { Console.print(guide.percentage_warning) }
+
     opponent = if role == :hermes { none } else { Hermes.for_night(night, night_seed, land) }
     outcomes.push(run_night(edit input, role, land, memory, opponent, round))
-    if round.is_in_match() { Console.print(words.score(contest.score(outcomes))) }
+    if round.is_in_match() {
+      points = contest.score(outcomes)
+      Console.print(words.score(points))
+      if night == nights { Console.print(words.match_result(points)) }
+    }
   }
-
-  if nights > 1 { Console.print(words.match_result(contest.score(outcomes))) }
 }
 
 spec fn is_score_so_far(points: Score) -> Bool {

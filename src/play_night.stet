@@ -77,7 +77,7 @@ pub fn run_night(
   claim if succeeds { end_night.calls.size == 1 }
   claim fails == (hermes_turn failed _ or apollo_turn failed _ or end_night failed _)
 
-  // No hour is played, and so no percentage is shown, before the night has been introduced.
+  // No hour is played before the night has been introduced.
   claim before hermes_turn(_, _, _, _, _) { introduce.calls.size == 1 }
 
   introduce(role, land, round)
@@ -120,13 +120,6 @@ spec fn has_printed(texts: [Text]) -> Bool {
 
 // A player is told the commands once. A watcher has no prompt to show the map, so it's drawn here.
 fn introduce(role: Role, land: Land, round: Round) {
-  // Memory expects habits that the computer's Hermes doesn't have, so that's said before all else.
-  claim if role != :hermes and round.night > 1 {
-    Console.print called and Console.print.calls[0].args.t == guide.percentage_warning
-  }
-
-  if role != :hermes and round.night > 1 { Console.print(guide.percentage_warning) }
-
   match role {
     :watch => Console.print(chart.draw(land, :wide).join("\n"))
     _ if round.night > 1 => {}

@@ -179,6 +179,7 @@ test "in a match, all that Apollo is shown follows from his clues and the earlie
     if played.shown[played.shown.size - 1].ends_with("Apollo wins!") { found += 1 }
     typed += played.typed
     shown.push(words.opening(round, seed, remembered))
+    if night > 1 { shown.push(guide.percentage_warning) }
     shown += played.shown
     shown.push("Score: Hermes {night - found}, Apollo {found}.")
     remembered.push(Style.of(played.game.trail))
