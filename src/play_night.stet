@@ -26,67 +26,40 @@ pub fn run_night(
 ) -> Outcome uses Console, Stdin, files.read {
   proved require (opponent is none) == (role == :hermes)
 
-  // The computer's Apollo chooses each look, and his search, from his notebook alone.
-  claim before Night.look(game, path) {
-    role == :apollo or last apollo.choose_path(game.notes) returned path
-  }
-
-  claim before dawn.report(game, searched) {
-    role == :apollo or last apollo.choose_cave(game.notes) returned searched
-  }
-
-  // Those calls could be given more arguments. That mustn't change what he chooses.
-  claim before Night.look(game, path) { role == :apollo or path == apollo.choose_path(game.notes) }
-  claim before dawn.report(game, searched) {
-    role == :apollo or searched == apollo.choose_cave(game.notes)
-  }
-
-  // He takes every look that he's due, so that not even the hour of one depends on the trail.
-  claim before Night.pass_hour(game, _) { not game.notes.may_look() }
-  claim before dawn.report(game, _) { game.is_dawn() and not game.notes.may_look() }
-
-  // Nothing touches the night between turns, to slip Apollo a clue or to move the herd.
-  claim before hermes_turn(_, _, game, _) { is_as_left(game, land, memory) }
-  claim before apollo_turn(_, _, game) { is_as_left(game, land, memory) }
-  claim before end_night(_, _, game) { is_as_left(game, land, memory) }
-
-  // Apollo's memory stays as it was at dusk, so nothing of tonight's trail reaches it.
-  claim before Night.look(game, _) { game.notes.memory == memory }
-  claim before dawn.report(game, _) { game.notes.memory == memory }
-
-  // What the match remembers and scores is what the report showed.
-  claim if succeeds { is_as_reported(result) }
-
-  // A player who is Apollo is shown nothing secret. Only these four print: the first has no night
-  // to see, and each of the others claims all that it shows him.
-  claim never uses Console except [introduce, hermes_turn, apollo_turn, end_night]
-  claim never uses Console.line
-  claim never uses Stdin except [prompts.ask_order, prompts.ask_path, prompts.ask_cave]
-
-  // Nor can the trail decide which of them is called, or for which role and round.
+  // The trail can't decide which step is called, or for which role and round. Nor does anything
+  // touch the night between steps, to slip Apollo a clue or to move the herd.
   claim before introduce(played, _, told) {
     played == role and told == round and Night.new never called
   }
 
   claim before hermes_turn(_, played, game, _, told) {
-    played == role and told == round and game.trail.hour == hermes_turn.calls.size
+    played == role and told == round and is_as_left(game, land, memory) and is_next_hour(game)
   }
 
-  claim before apollo_turn(_, played, _, told) { played == role and told == round }
-  claim before end_night(_, played, _, told) { played == role and told == round }
-  claim if succeeds { end_night.calls.size == 1 }
+  claim before apollo_turn(_, played, game, told) {
+    played == role and told == round and is_as_left(game, land, memory)
+  }
+
+  claim before end_night(_, played, game, told) {
+    played == role and told == round and is_as_left(game, land, memory)
+  }
+
+  // Unless a prompt stops it, the night ends once, and the match gets what the report showed.
+  claim if succeeds { end_night.calls.size == 1 and is_as_reported(result) }
   claim fails == (hermes_turn failed _ or apollo_turn failed _ or end_night failed _)
 
-  // No hour is played before the night has been introduced.
-  claim before hermes_turn(_, _, _, _, _) { introduce.calls.size == 1 }
+  // A player who is Apollo is shown nothing secret. Only these four steps print: the first has no
+  // night to see, and each of the others claims all that it shows him.
+  claim never uses Console except [introduce, hermes_turn, apollo_turn, end_night]
+  claim never uses Console.line
+  claim never uses Stdin except [prompts.ask_order, prompts.ask_path, prompts.ask_cave]
 
   introduce(role, land, round)
   var game = Night(land, memory), thief = copy opponent
   while not game.is_dawn() {
     // Each time around is one hour, and leaves no look untaken.
     invariant not game.notes.may_look() and game.trail.hour == hermes_turn.calls.size
-    invariant is_as_left(game, land, memory) and game.notes.memory == memory
-    invariant (thief is none) == (role == :hermes)
+    invariant is_as_left(game, land, memory) and (thief is none) == (role == :hermes)
 
     hermes_turn(edit input, role, edit game, edit thief, round)
     if game.notes.may_look() { apollo_turn(edit input, role, edit game, round) }
@@ -96,14 +69,25 @@ pub fn run_night(
 }
 
 // The night is just as the latest turn left it, or as it was at dusk if there has been none.
+// Apollo's memory is always as it was at dusk, so nothing of tonight's trail reaches it.
 spec fn is_as_left(game: Night, land: Land, memory: Memory) -> Bool {
-  if game.notes.hour == 0 {
-    game.notes == Notebook(land, memory)
-  } else if game.notes.hour < 5 or game.notes.may_look() {
-    last hermes_turn(_, _, left, _) returned _ and game == left
-  } else {
-    last apollo_turn(_, _, left) returned _ and game == left
-  }
+  game.notes.memory == memory
+    and if game.notes.hour == 0 {
+      game.notes == Notebook(land, memory)
+    } else if has_looked_this_hour(game.notes) {
+      last apollo_turn(_, _, left) returned _ and game == left
+    } else {
+      last hermes_turn(_, _, left, _) returned _ and game == left
+    }
+}
+
+// Apollo sleeps until hour 5, so before then he has no look to take. The claims spell that hour out
+// as the player is told it, so that a slip in notebook.first_look_hour can't change them too.
+spec fn has_looked_this_hour(notes: Notebook) -> Bool { notes.hour >= 5 and not notes.may_look() }
+
+// The night has been introduced, and Hermes has had one turn for each hour so far.
+spec fn is_next_hour(game: Night) -> Bool {
+  introduce.calls.size == 1 and game.trail.hour == hermes_turn.calls.size
 }
 
 spec fn is_as_reported(outcome: Outcome) -> Bool {
@@ -135,7 +119,9 @@ fn hermes_turn(
   edit thief: Hermes?,
   round: Round,
 ) {
-  proved require not game.is_dawn() and (thief is none) == (role == :hermes)
+  // Apollo takes every look that he's due, so that not even the hour of one depends on the trail.
+  proved require not game.is_dawn() and not game.notes.may_look()
+  proved require (thief is none) == (role == :hermes)
   claim (thief is none) == (role == :hermes)
   claim if succeeds { game.trail.hour == (old game).trail.hour + 1 }
   claim if succeeds { game.notes == (old game).notes.an_hour_later() }
@@ -190,6 +176,17 @@ fn apollo_turn(edit input: io.Reader, role: Role, edit game: Night, round: Round
   claim before Night.look(inspected, _) { inspected == old game }
   claim if succeeds { last Night.look(left, _) returned _ and game == left }
 
+  // The computer's Apollo chooses from his notebook alone, which takes two claims. The first says
+  // that he's really asked, but would let the trail be passed too, as a further argument. The
+  // second says that the notebook alone gives the same path, but says nothing if that call panics.
+  claim before Night.look(inspected, path) {
+    role == :apollo or last apollo.choose_path(inspected.notes) returned path
+  }
+
+  claim before Night.look(inspected, path) {
+    role == :apollo or path == apollo.choose_path(inspected.notes)
+  }
+
   // A player who is Apollo is asked once, by a prompt that has only his notebook and the round.
   // Then he's told what's on the path that he chose, and what his notebook makes of it.
   claim if role == :apollo { prompts.ask_path.calls.size == 1 }
@@ -217,8 +214,18 @@ fn apollo_turn(edit input: io.Reader, role: Role, edit game: Night, round: Round
 }
 
 fn end_night(edit input: io.Reader, role: Role, game: Night, round: Round) -> Outcome {
+  proved require game.is_dawn() and not game.notes.may_look()
   claim before dawn.report(reported, _) { reported == game }
   claim if succeeds { is_as_reported(result) }
+
+  // The computer's Apollo searches from his notebook alone. apollo_turn says why that's two claims.
+  claim before dawn.report(_, searched) {
+    role == :apollo or last apollo.choose_cave(game.notes) returned searched
+  }
+
+  claim before dawn.report(_, searched) {
+    role == :apollo or searched == apollo.choose_cave(game.notes)
+  }
 
   // A player who is Apollo sees the report only once he has chosen a cave, and it's that cave which
   // is searched.
