@@ -18,11 +18,13 @@ pub type Command =
 pub type Mistake = unknown_command | unknown_place
 
 pub fn parse(line: [u8]) -> Command {
+  typed = line.trim()
+
   // `score` must be alone on its line. With a dash before or after it, it's no command.
-  if line.trim().equals_no_case_ascii("score") { return :score }
+  if typed.equals_no_case_ascii("score") { return :score }
 
   // Anywhere else a dash counts as a space, so that a path can be typed as Nettle-Olive.
-  lowered = line.lower_ascii().utf8_lossy().replace("-", " ")
+  lowered = typed.lower_ascii().utf8_lossy().replace("-", " ")
   match drop_cave_words_or_refuse(lowered) {
     ["walk" | "w", to] => :drive(place(to), :forward)
     ["back" | "b", to] => :drive(place(to), :backward)
